@@ -1,5 +1,5 @@
 // Lines for the tests of several modules.
-import ./bus_line { Line, Stop }
+import ./bus_line { BusCount, Gain, Line, Stop }
 
 // A stop that has no passengers and no control, so it leaves the headways alone.
 pub fn idle_stop() -> Stop {
@@ -16,4 +16,21 @@ pub fn file_text(line: Line) -> Text {
   }
 
   text
+}
+
+// Generated stops are nearly all saturated, so these are drawn with a load below 1.
+pub data BusyStop { rate: UnsaturatedRate, forward: Gain, backward: Gain }
+pub type UnsaturatedRate = Int where 0 <= it < 20_000
+pub type BusyStops = List<BusyStop> where 1 <= it.size <= 500
+
+pub fn busy_line(buses: BusCount, drawn: BusyStops) -> Line {
+  base = Stop { ..idle_stop(), run: 600_000, board: 3000 }
+  stops = drawn.map(stop => Stop {
+    ..base,
+    rate: stop.rate,
+    forward: stop.forward,
+    backward: stop.backward,
+  })
+
+  Line { buses, stops }
 }

@@ -1,0 +1,59 @@
+// Reads the command line. std/cli would accept forms that the spec refuses, such as `--top=2` and
+// an option before FILE.
+import ./checking { Check, ModeCount }
+import ./numbers { parse_integer, parse_millionths }
+import ./verdicts { Tolerance }
+
+pub type Command = check(Check)
+
+pub data Usage { reason: Text }
+
+const default_tolerance = 1000
+const default_top = 3
+
+// Takes all the arguments. FILE is the second, which is left for the caller to open.
+pub fn parse(words: [Text]) -> Command {
+  name = words.first() else fail Usage { reason: "expected a command: check" }
+  match name {
+    "check" => {
+      options = Options(words, ["--tol", "--top"])
+      :check(Check { tolerance: options.tolerance(), top: options.top() })
+    }
+    else => fail Usage { reason: "unknown command {name}: expected check" }
+  }
+}
+
+type Options { values: Map<Text, Text> }
+
+fn Options.new(words: [Text], known: [Str]) -> Options {
+  if words.size < 2 { fail Usage { reason: "expected FILE after the command" } }
+  var values = Map<Text, Text>()
+  for at in 2..words.size by 2 {
+    name = words[at]
+    if not name.starts_with("--") { fail Usage { reason: "extra argument {name}" } }
+    if not known.has(name) { fail Usage { reason: "{words[0]} has no option {name}" } }
+    if values.has(name) { fail Usage { reason: "{name} is given twice" } }
+    values[name] = words.get(at + 1) else fail Usage { reason: "{name} needs a value" }
+  }
+
+  Options { values }
+}
+
+fn Options.required<T>(self, name: Str, expected: Str, parse_value: fn(Str) -> T?) -> T {
+  text = @values.get(name) else fail Usage { reason: "{name} is required" }
+  parse_value(text) else fail Usage { reason: "{name} must be {expected}" }
+}
+
+fn Options.tolerance(self) -> Tolerance {
+  if not @values.has("--tol") { return default_tolerance }
+  @required(
+    "--tol",
+    "from 0 to 0.5, with at most six decimals",
+    text => Tolerance.of(try parse_millionths(text)),
+  )
+}
+
+fn Options.top(self) -> ModeCount {
+  if not @values.has("--top") { return default_top }
+  @required("--top", "an integer from 1 to 100", text => ModeCount.of(try parse_integer(text)))
+}

@@ -1,0 +1,23 @@
+// The `check` command.
+import ./bus_line { Line }
+import ./figures { signed_text }
+import ./modes
+import ./numbers { thousandths_text }
+import ./verdicts { Tolerance }
+
+pub type ModeCount = Int where 1 <= it <= 100
+
+pub data Check { tolerance: Tolerance, top: ModeCount }
+
+pub fn Check.report(self, line: Line, headway: Int) -> Text {
+  dominant = modes.dominant(line, @top)
+  var report = "headway {thousandths_text(headway)}\n"
+  for mode in dominant {
+    re = signed_text(mode.eigenvalue.re)
+    im = signed_text(mode.eigenvalue.im)
+    report.add("mode {mode.k} re {re} im {im} modulus {mode.modulus}\n")
+  }
+
+  radius = dominant[0].modulus
+  report + "radius {radius}\nverdict {verdicts.of_figure(radius, @tolerance).name}\n"
+}

@@ -1,10 +1,12 @@
 // Reads the command line. std/cli would accept forms that the spec refuses, such as `--top=2` and
 // an option before FILE.
+import ./bus_line { Gain }
 import ./checking { Check, ModeCount }
-import ./numbers { parse_integer, parse_millionths }
+import ./numbers { parse_integer, parse_millionths, parse_thousandths }
+import ./sweeping { Direction, Step, Sweep }
 import ./verdicts { Tolerance }
 
-pub type Command = check(Check)
+pub type Command = check(Check) | sweep(Sweep)
 
 pub data Usage { reason: Text }
 
@@ -13,14 +15,31 @@ const default_top = 3
 
 // Takes all the arguments. FILE is the second, which is left for the caller to open.
 pub fn parse(words: [Text]) -> Command {
-  name = words.first() else fail Usage { reason: "expected a command: check" }
+  name = words.first() else fail Usage { reason: "expected a command: check or sweep" }
   match name {
-    "check" => {
-      options = Options(words, ["--tol", "--top"])
-      :check(Check { tolerance: options.tolerance(), top: options.top() })
-    }
-    else => fail Usage { reason: "unknown command {name}: expected check" }
+    "check" => :check(parse_check(words))
+    "sweep" => :sweep(parse_sweep(words))
+    else => fail Usage { reason: "unknown command {name}: expected check or sweep" }
   }
+}
+
+fn parse_check(words: [Text]) -> Check {
+  options = Options(words, ["--tol", "--top"])
+  Check { tolerance: options.tolerance(), top: options.top() }
+}
+
+fn parse_sweep(words: [Text]) -> Sweep {
+  options = Options(words, ["--gain", "--from", "--to", "--step", "--tol"])
+  direction = options.required("--gain", "forward or backward", text => Direction.from_name(text))
+  from = options.gain("--from")
+  to = options.gain("--to")
+  if from > to { fail Usage { reason: "--from must be at most --to" } }
+  step = options.required(
+    "--step",
+    "from 0.001 to 1, with at most three decimals",
+    text => Step.of(try parse_thousandths(text)),
+  )
+  Sweep { direction, from, to, step, tolerance: options.tolerance() }
 }
 
 type Options { values: Map<Text, Text> }
@@ -42,6 +61,14 @@ fn Options.new(words: [Text], known: [Str]) -> Options {
 fn Options.required<T>(self, name: Str, expected: Str, parse_value: fn(Str) -> T?) -> T {
   text = @values.get(name) else fail Usage { reason: "{name} is required" }
   parse_value(text) else fail Usage { reason: "{name} must be {expected}" }
+}
+
+fn Options.gain(self, name: Str) -> Gain {
+  @required(
+    name,
+    "from 0 to 1, with at most three decimals",
+    text => Gain.of(try parse_thousandths(text)),
+  )
 }
 
 fn Options.tolerance(self) -> Tolerance {

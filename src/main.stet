@@ -30,6 +30,7 @@ fn answer() -> Text {
   headway = steady.headway(line)
   match command {
     :check(check) => check.report(line, headway)
+    :sweep(sweep) => sweep.report(line)
   }
 }
 

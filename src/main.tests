@@ -54,6 +54,48 @@ test "check: T defaults to 0.001 and K to 3" with scenarios {
   })
 }
 
+test "sweep: the given example" with scenarios {
+  with_tool(() => {
+    command = "sweep - --gain forward --from 0 --to 0.35 --step 0.1"
+    expect run_command(command, "buses 2\nstop A 560 10 2 3 0.9 0\n") == printed([
+      "gain 0.000 radius 1.200000 unstable",
+      "gain 0.100 radius 1.000000 undecided",
+      "gain 0.200 radius 0.800000 stable",
+      "gain 0.300 radius 0.600000 stable",
+      "first-stable 0.200",
+      "best 0.300",
+    ])
+  })
+}
+
+test "sweep: the best gain needn't be stable, and a tie goes to the smaller" with scenarios {
+  with_tool(() => {
+    command = "sweep - --tol 0.5 --step 0.5 --to 0.75 --from 0.25 --gain backward"
+    expect run_command(command, "buses 2\nstop A 560 10 2 3 0.1 0\n") == printed([
+      "gain 0.250 radius 0.500000 undecided",
+      "gain 0.750 radius 0.500000 undecided",
+      "first-stable none",
+      "best 0.250",
+    ])
+  })
+}
+
+test "sweep: bad options" with scenarios {
+  options = each(
+    "--from 0 --to 1 --step 1",
+    "--gain forward --to 1 --step 1",
+    "--gain forward --from 0 --step 1",
+    "--gain forward --from 0 --to 1",
+    "--gain both --from 0 --to 1 --step 1",
+    "--gain forward --from 0.501 --to 0.5 --step 1",
+    "--gain forward --from 0 --to 1.001 --step 1",
+    "--gain forward --from 0 --to 1 --step 0",
+    "--gain forward --from 0 --to 1 --step 1.001",
+    "--gain forward --from 0 --to 1 --step 1 --top 1",
+  )
+  with_tool(() => expect_usage_failure("sweep absent {options}"))
+}
+
 test "a bad command line is reported before the file is read" with scenarios {
   with_tool(() => {
     for words in [
@@ -86,7 +128,7 @@ fn expect_usage_failure(words: Str) {
 }
 
 test "each fault of a file has its message and exit code" with scenarios {
-  (name, options) = ("check", "")
+  (name, options) = each(("check", ""), ("sweep", "--gain forward --from 0 --to 1 --step 1"))
   with_tool(() => {
     expect run_command("{name} absent.txt {options}") == refused(3, "cannot read: absent.txt")
     command = "{name} - {options}"

@@ -4,9 +4,10 @@ import ./bus_line { Gain }
 import ./checking { Check, ModeCount }
 import ./numbers { parse_integer, parse_millionths, parse_thousandths }
 import ./sweeping { Direction, Step, Sweep }
+import ./tracing { Delay, LapCount, Trace }
 import ./verdicts { Tolerance }
 
-pub type Command = check(Check) | sweep(Sweep)
+pub type Command = check(Check) | sweep(Sweep) | trace(Trace)
 
 pub data Usage { reason: Text }
 
@@ -15,11 +16,12 @@ const default_top = 3
 
 // Takes all the arguments. FILE is the second, which is left for the caller to open.
 pub fn parse(words: [Text]) -> Command {
-  name = words.first() else fail Usage { reason: "expected a command: check or sweep" }
+  name = words.first() else fail Usage { reason: "expected a command: check, sweep or trace" }
   match name {
     "check" => :check(parse_check(words))
     "sweep" => :sweep(parse_sweep(words))
-    else => fail Usage { reason: "unknown command {name}: expected check or sweep" }
+    "trace" => :trace(parse_trace(words))
+    else => fail Usage { reason: "unknown command {name}: expected check, sweep or trace" }
   }
 }
 
@@ -40,6 +42,21 @@ fn parse_sweep(words: [Text]) -> Sweep {
     text => Step.of(try parse_thousandths(text)),
   )
   Sweep { direction, from, to, step, tolerance: options.tolerance() }
+}
+
+fn parse_trace(words: [Text]) -> Trace {
+  options = Options(words, ["--delay", "--laps"])
+  delay = options.required(
+    "--delay",
+    "from 0 to 36000, with at most three decimals",
+    text => Delay.of(try parse_thousandths(text)),
+  )
+  laps = options.required(
+    "--laps",
+    "an integer from 1 to 1000",
+    text => LapCount.of(try parse_integer(text)),
+  )
+  Trace { delay, laps }
 }
 
 type Options { values: Map<Text, Text> }

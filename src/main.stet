@@ -7,6 +7,7 @@ import ./bus_line { Line }
 import ./line_file
 import ./records { Malformed }
 import ./steady { NoSteadyState }
+import ./tracing { DelayTooLarge }
 
 type Unreadable { file: Text }
 
@@ -31,6 +32,7 @@ fn answer() -> Text {
   match command {
     :check(check) => check.report(line, headway)
     :sweep(sweep) => sweep.report(line)
+    :trace(traced) => traced.report(line, headway)
   }
 }
 
@@ -48,6 +50,7 @@ fn main() -> u8 {
       Malformed(:incomplete) => report_failure(4, "malformed: incomplete")
       NoSteadyState(:saturated(name)) => report_failure(5, "saturated: {name}")
       NoSteadyState(:overloaded) => report_failure(5, "overloaded")
+      DelayTooLarge {} => report_failure(5, "delay too large")
     }
   }
 

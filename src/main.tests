@@ -96,6 +96,49 @@ test "sweep: bad options" with scenarios {
   with_tool(() => expect_usage_failure("sweep absent {options}"))
 }
 
+test "trace: the given examples" with scenarios {
+  with_tool(() => {
+    expect run_command("trace - --delay 100 --laps 10", "buses 2\nstop A 500 40 2 6 0 0\n")
+      == printed([
+        "lap 0 400.000 200.000",
+        "lap 1 440.000 160.000",
+        "lap 2 496.000 104.000",
+        "lap 3 574.400 25.600",
+        "bunched lap 4 stop A bus 2",
+      ])
+    expect run_command("trace - --delay 20 --laps 2", "buses 3\nstop A 280 10 2 3 0.1 0.5\n")
+      == printed([
+        "lap 0 120.000 80.000 100.000",
+        "lap 1 100.000 90.000 110.000",
+        "lap 2 95.000 100.000 105.000",
+        "spaced laps 2",
+      ])
+  })
+}
+
+test "trace: the delay must be less than the headway" with scenarios {
+  with_tool(() => {
+    expect run_command("trace line.txt --delay 300 --laps 1") == refused(5, "delay too large")
+    expect run_command("trace line.txt --laps 1 --delay 299.999")
+      == printed(["lap 0 599.999 0.001 300.000 300.000", "bunched lap 1 stop A bus 2"])
+    expect run_command("trace - --delay 0 --laps 1", "buses 3\nstop A 0.001 0 0 0 0 0")
+      == refused(5, "delay too large")
+  })
+}
+
+test "trace: bad options" with scenarios {
+  options = each(
+    "--delay 1",
+    "--laps 1",
+    "--delay 36000.001 --laps 1",
+    "--delay -1 --laps 1",
+    "--delay 1 --laps 0",
+    "--delay 1 --laps 1001",
+    "--delay 1 --laps 1 --tol 0",
+  )
+  with_tool(() => expect_usage_failure("trace absent {options}"))
+}
+
 test "a bad command line is reported before the file is read" with scenarios {
   with_tool(() => {
     for words in [
@@ -128,7 +171,11 @@ fn expect_usage_failure(words: Str) {
 }
 
 test "each fault of a file has its message and exit code" with scenarios {
-  (name, options) = each(("check", ""), ("sweep", "--gain forward --from 0 --to 1 --step 1"))
+  (name, options) = each(
+    ("check", ""),
+    ("sweep", "--gain forward --from 0 --to 1 --step 1"),
+    ("trace", "--delay 36000 --laps 1"),
+  )
   with_tool(() => {
     expect run_command("{name} absent.txt {options}") == refused(3, "cannot read: absent.txt")
     command = "{name} - {options}"

@@ -1,0 +1,56 @@
+#!/bin/sh
+# Runs the largest inputs through each command of the built program, $PROGRAM.
+set -eu
+
+# Writes a line of 200 buses and 500 stops. The first stop has the numbers $1, and the others $2.
+largest_line() {
+  echo 'buses 200'
+  echo "stop S1 $1"
+  for number in $(seq 2 500); do echo "stop S$number $2"; done
+}
+
+expect_line() {
+  grep -qxF -- "$1" out || { echo "expected '$1', but the output ends: $(tail -n 2 out)"; exit 1; }
+}
+
+expect_line_count() {
+  [ "$(wc -l < out)" -eq "$1" ] || { echo "expected $1 lines, but got $(wc -l < out)"; exit 1; }
+}
+
+# Every stop multiplies mode 100 by -3.
+largest_line '60 0 0 0 1 1' '60 0 0 0 1 1' > wild
+"$PROGRAM" check wild --top 100 > out
+expect_line_count 103
+expect_line 'radius 3.636029e+238'
+
+"$PROGRAM" sweep wild --gain forward --from 0 --to 1 --step 0.001 > out
+expect_line_count 1003
+expect_line 'gain 1.000 radius 3.636029e+238 unstable'
+expect_line 'best 0.000'
+
+# P6 at its limit, where H is 36000 seconds.
+largest_line '14382 0 0.01 3 0.001 0.001' '14382 0 0.01 3 0.001 0.001' > calm
+"$PROGRAM" trace calm --delay 35999.999 --laps 1000 > out
+expect_line_count 1002
+expect_line 'spaced laps 1000'
+awk '$1 == "lap" {
+  error = -200 * 36000
+  for (field = 3; field <= NF; field++) error += $field
+  if (error > 0.2 || error < -0.2) { print "lap " $2 " is off by " error; exit 1 }
+}' out
+
+# One load unit short of overload, which gives the longest headway.
+largest_line '36000 36000 5.001 4.999 0.4 0' '36000 36000 8 3 0.4 0' \
+  | sed 's/^stop S2 .*/stop S2 36000 36000 23 1 0.4 0/' > slow
+"$PROGRAM" check slow > out
+expect_line 'headway 2160000000000000.000'
+"$PROGRAM" trace slow --delay 36000 --laps 1000 > out
+expect_line 'spaced laps 1000'
+
+# One line of 150 MB, made of blanks, leading zeros and a comment.
+many() { head -c 50000000 /dev/zero | tr '\0' "$1"; }
+{
+  printf 'buses'; many ' '; many 0; printf '2#'; many '\377'
+  printf '\nstop A 500 40 2 6 0 0\n'
+} | "$PROGRAM" check - > out
+expect_line 'radius 1.400000'

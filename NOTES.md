@@ -16,3 +16,15 @@
    eigenvalues are those of the lap that `trace` runs.
 6. A trace neither makes nor loses time: each lap's headways add up to N × H.
 7. A bad file or command line gets one line that names the first fault, and no partial answer.
+
+## Other rules
+- FILE is the second argument even if it looks like an option, so `check --tol` reads a file of that
+  name. There's no `--help`.
+- A CR ends a line only just before an LF. Any other CR outside a comment is malformed, even at the
+  end of the file, and so is a byte-order mark.
+- The input is read to its end before a malformed line is reported, since `cannot read` comes first.
+- In a message, an argument's control characters and invalid bytes are escaped, to keep it one line.
+- If the output can't be written, the program prints `cannot write: ` and a reason, and exits with 1.
+- H may round to 0.000. `check` and `sweep` still answer, and `trace` says `delay too large`.
+- `trace` holds each headway as H, exactly, plus a binary64 excess, so a small delay isn't lost beside
+  a long headway. A headway on an exact tie rounds up, as H does.

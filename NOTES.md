@@ -4,6 +4,8 @@
 - R13 bounds the error of `check`, but not of `trace`. On a line whose stops shrink a delay by 16 or
   more orders of magnitude and then grow it again, binary64 rounding noise grows too, so `trace` can
   report bunching where `check` says stable. Should `trace` warn of that? Today it doesn't.
+- Does P5 mean an exact lap? It's read that way. A wave that's carried through a long lap in binary64
+  can miss R13's bound, because its rounding noise grows with the fastest mode, and not with its own.
 
 ## Rules that must always hold
 1. A line with no steady state never gets an answer, and a line that has one is never called

@@ -1,33 +1,58 @@
 import ./bus_line { Stop }
 import ./samples { BusyStop, BusyStops, busy_line, idle_stop }
 
-// Runs each mode's wave through R4, which shares none of R5's formulas.
+// Applies one stop of R4 to a wave of modulus 1, and returns what each bus was multiplied by.
+fn measured_factors(stop: Stop, wave: [Complex]) -> List<Complex> {
+  var re = wave.map(point => point.re), im = wave.map(point => point.im)
+  Feedback(stop).apply(edit re)
+  Feedback(stop).apply(edit im)
+  List.filled_by(wave.size, bus => Complex {
+    re: re[bus] * wave[bus].re + im[bus] * wave[bus].im,
+    im: im[bus] * wave[bus].re - re[bus] * wave[bus].im,
+  })
+}
+
+// Measures each mode's eigenvalue with R4, and none of R5's formulas. A wave that was carried
+// through the whole lap would leak its rounding errors into modes that grow faster. So each stop
+// gets a clean wave and has to give back a multiple of it. As R4 is linear, the lap gives their
+// product.
 fn expect_eigenvalues_match_a_lap(line: Line) {
   found = dominant(line, 100)
   expect found.map(mode => mode.k).sorted() == List.filled_by(line.buses / 2, index => index + 1)
   for mode in found {
-    angles = List.filled_by(line.buses, bus => tau * F64(mode.k * (bus + 1)) / F64(line.buses))
-    var re = angles.map(angle => angle.cos()), im = angles.map(angle => angle.sin())
-    var bound = 1e-9
+    wave = List.filled_by(line.buses, bus => {
+      angle = tau * F64(mode.k * (bus + 1) % line.buses) / F64(line.buses)
+      Complex { re: angle.cos(), im: angle.sin() }
+    })
+
+    var size = 1.0, phase = 0.0, bound = 1e-9
     for stop in line.stops {
-      feedback = Feedback(stop)
-      feedback.apply(edit re)
-      feedback.apply(edit im)
-      factor_re = 1.0 + (feedback.ahead - feedback.behind) * (1.0 - angles[0].cos())
-      bound *= max(1.0, factor_re.hypot((feedback.ahead + feedback.behind) * angles[0].sin()))
+      factors = measured_factors(stop, wave)
+      Complex { re, im } = factors[0]
+      expect factors.all(factor => (factor.re - re).abs() + (factor.im - im).abs() <= 1e-13)
+      size *= re.hypot(im)
+      phase += im.atan2(re)
+      bound *= max(1.0, re.hypot(im))
     }
 
     Complex { re: x, im: y } = mode.eigenvalue
-    for bus, angle in angles {
-      error_re = re[bus] - (x * angle.cos() - y * angle.sin())
-      error_im = im[bus] - (x * angle.sin() + y * angle.cos())
-      expect error_re.hypot(error_im) <= bound
-    }
+    expect (x - size * phase.cos()).hypot(y - size * phase.sin()) <= bound
   }
 }
 
 test "P5: a lap multiplies each mode by its eigenvalue" (buses: BusCount, stops: BusyStops) {
   expect_eigenvalues_match_a_lap(busy_line(buses, stops))
+}
+
+test "P5 holds for a mode that another outgrows by millions of times" {
+  rates: List<Int> = [
+    10696, 12372, 11899, 12372, 9475, 11150, 5701, 10750, 11599, 11677, 11264, 11499, 12312, 11876,
+    12086, 12181, 12322, 12163, 12246, 12170, 12252, 12358, 12353, 12320, 12357, 12362, 12365,
+    12370, 12370, 12371, 12369, 12372, 12371, 12370, 12372, 12372, 12372, 12371, 12372, 12372,
+    12372, 12372, 12372, 12372, 12372, 12372, 12372, 12372, 12372,
+  ]
+  stops = rates.map(rate => BusyStop { rate, forward: 0, backward: 0 })
+  expect_eigenvalues_match_a_lap(busy_line(5, stops))
 }
 
 test "P5 holds on the largest line" {

@@ -54,6 +54,19 @@ test "check: T defaults to 0.001 and K to 3" with scenarios {
   })
 }
 
+test "check: a tiny factor that later stops grow again makes the line unstable" with scenarios {
+  tripling = List.filled_by(16, at => "stop S{at} 60 0 0 0 1 1\n").join("")
+  with_tool(() => {
+    expect run_command("check -", "buses 2\nstop A 60 0 0.001 0.001 0.5 0\n" + tripling)
+      == printed([
+        "headway 510.000",
+        "mode 1 re 1.434891 im 0.000000 modulus 1.434891",
+        "radius 1.434891",
+        "verdict unstable",
+      ])
+  })
+}
+
 test "sweep: the given example" with scenarios {
   with_tool(() => {
     command = "sweep - --gain forward --from 0 --to 0.35 --step 0.1"

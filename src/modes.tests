@@ -1,4 +1,4 @@
-import ./bus_line { Stop }
+import ./bus_line { Gain, Stop }
 import ./samples { BusyStop, BusyStops, busy_line, idle_stop }
 
 // Applies one stop of R4 to a wave of modulus 1, and returns what each bus was multiplied by.
@@ -76,4 +76,25 @@ test "a factor that's zero but for rounding isn't amplified by the other stops" 
   stops[0] = Stop { ..idle_stop(), forward: 500, backward: 500 }
   first = dominant(Line { buses: 4, stops }, 1)[0]
   expect first.k == 1 and first.eigenvalue == Complex { re: 0.0, im: 0.0 }
+}
+
+// A stop whose load is one unit, which is the least that isn't zero.
+fn barely_used_stop(forward: Gain, backward: Gain) -> Stop {
+  Stop { ..idle_stop(), rate: 1, board: 1, forward, backward }
+}
+
+fn first_mode(buses: BusCount, stop: Stop) -> Mode {
+  dominant(Line { buses, stops: [stop] }, 100).first_where(mode => mode.k == 1)
+    else panic("every line has a mode 1")
+}
+
+// With these gains and no load, mode 1's factor is zero. One load unit moves it by 2 sin(π/N) / 60
+// million, and the last of these is the least nonzero factor that any line can have.
+test "a factor counts as zero only if it's zero but for rounding" {
+  (buses, gain, least) =
+    each((2, 250, 3.333_333e-8), (4, 500, 2.357_023e-8), (6, 1000, 1.666_667e-8))
+  unused = Stop { ..idle_stop(), forward: gain, backward: gain }
+  expect first_mode(buses, unused).eigenvalue == Complex { re: 0.0, im: 0.0 }
+  expect (first_mode(buses, barely_used_stop(gain, gain)).eigenvalue.modulus() - least).abs()
+    < 1e-14
 }

@@ -93,6 +93,14 @@ test "sweep: the best gain needn't be stable, and a tie goes to the smaller" wit
   })
 }
 
+test "sweep: a range may hold just one gain" with scenarios {
+  range = each("--from 0.2 --to 0.2 --step 0.001", "--from 0.2 --to 1 --step 1")
+  with_tool(() => {
+    expect run_command("sweep - --gain forward {range}", "buses 2\nstop A 560 10 2 3 0.9 0\n")
+      == printed(["gain 0.200 radius 0.800000 stable", "first-stable 0.200", "best 0.200"])
+  })
+}
+
 test "sweep: bad options" with scenarios {
   options = each(
     "--from 0 --to 1 --step 1",

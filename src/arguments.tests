@@ -1,0 +1,69 @@
+import random
+import ./numbers { millionths_text, thousandths_text }
+
+fn parsed(command_line: Str) -> Command { parse(command_line.words().map(word => "{word}")) }
+
+test "check accepts both ends of each option's range" {
+  (tolerance_text, tolerance) = each(("0", 0), ("0.000001", 1), ("00.500000", 500_000))
+  top = each(1, 100)
+  expect parsed("check f --top {top} --tol {tolerance_text}") == :check(Check { tolerance, top })
+}
+
+test "sweep accepts both ends of each option's range, and --from may equal --to" {
+  (range, from, to) = each(
+    ("--from 0 --to 1", 0, 1000),
+    ("--from 0 --to 0", 0, 0),
+    ("--from 0.25 --to 0.250", 250, 250),
+    ("--from 1 --to 1", 1000, 1000),
+  )
+  (step_text, step) = each(("0.001", 1), ("1", 1000))
+
+  // T has the same default as in `check`.
+  expect parsed("sweep f --gain backward {range} --step {step_text}")
+    == :sweep(Sweep { direction: :backward, from, to, step, tolerance: 1000 })
+}
+
+test "trace accepts both ends of each option's range" {
+  (delay_text, delay) = each(("0", 0), ("36000", 36_000_000))
+  laps = each(1, 1000)
+  expect parsed("trace f --delay {delay_text} --laps {laps}") == :trace(Trace { delay, laps })
+}
+
+// Returns the command's name and all of its options.
+fn written(command: Command) -> (Text, List<Text>) {
+  match command {
+    :check(check) => ("check", ["--tol {millionths_text(check.tolerance)}", "--top {check.top}"])
+    :sweep(sweep) => (
+      "sweep",
+      [
+        "--gain {sweep.direction.name}",
+        "--from {thousandths_text(sweep.from)}",
+        "--to {thousandths_text(sweep.to)}",
+        "--step {thousandths_text(sweep.step)}",
+        "--tol {millionths_text(sweep.tolerance)}",
+      ],
+    )
+    :trace(traced) =>
+      ("trace", ["--delay {thousandths_text(traced.delay)}", "--laps {traced.laps}"])
+  }
+}
+
+test "a command that's written reads back, with its options in any order" (
+  command: Command,
+  seed: u64,
+) {
+  (name, in_order) = written(command)
+  var options = copy in_order, rng = random.new(seed)
+  rng.shuffle(edit options)
+  expect parsed("{name} f {options.join(" ")}") == command
+}
+
+// Each of these is either given already, or belongs to another command.
+test "a command that has all of its options accepts no other" (command: Command) {
+  (name, options) = written(command)
+  for option in [
+    "tol 0", "top 1", "gain forward", "from 0", "to 1", "step 1", "delay 0", "laps 1",
+  ] {
+    expect parsed("{name} f {options.join(" ")} --{option}") fails Usage { .. }
+  }
+}

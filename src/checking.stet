@@ -10,6 +10,12 @@ pub type ModeCount = Int where 1 <= it <= 100
 pub data Check { tolerance: Tolerance, top: ModeCount }
 
 pub fn Check.report(self, line: Line, headway: Int) -> Text {
+  // Whatever K is, the radius that's printed is the line's, and the verdict is the one on that
+  // radius.
+  claim if modes.radius(line) returns worst {
+    result.ends_with("radius {worst}\nverdict {verdicts.of_figure(worst, @tolerance).name}\n")
+  }
+
   dominant = modes.dominant(line, @top)
   var report = "headway {thousandths_text(headway)}\n"
   for mode in dominant {

@@ -19,20 +19,54 @@ const least_factor = 1e-12
 
 pub data Mode { k: Int, eigenvalue: Complex, modulus: Figure }
 
+fn Mode.new(stops: [Feedback], k: Int, buses: BusCount) -> Mode {
+  eigenvalue = lap_eigenvalue(stops, rotation(k, buses))
+  Mode { k, eigenvalue, modulus: Figure(eigenvalue.modulus()) }
+}
+
+// Returns all of the line's modes, in order of k.
+pub fn all(line: Line) -> List<Mode> {
+  // R5: the modes are k = 1 to floor(N/2).
+  claim result.size == line.buses / 2
+  claim every index, mode in result { mode.k == index + 1 }
+
+  stops = line.stops.map(stop => Feedback(stop))
+  List.filled_by(line.buses / 2, index => Mode(stops, index + 1, line.buses))
+}
+
+spec fn outranks(a: Mode, b: Mode) -> Bool {
+  a.modulus > b.modulus or (a.modulus == b.modulus and a.k < b.k)
+}
+
 // Returns the first `count` modes by rank, or all of them if there are fewer.
 pub fn dominant(line: Line, count: Size) -> List<Mode> {
-  stops = line.stops.map(stop => Feedback(stop))
-  modes = List.filled_by(line.buses / 2, index => {
-    k = index + 1
-    eigenvalue = lap_eigenvalue(stops, rotation(k, line.buses))
-    Mode { k, eigenvalue, modulus: Figure(eigenvalue.modulus()) }
-  })
+  // R7, over all of the line's modes.
+  claim result.size == min(count, line.buses / 2)
+  claim every given in result {
+    1 <= given.k <= line.buses / 2 and identical(given, all(line)[given.k - 1])
+  }
 
+  claim every i in 1..result.size { outranks(result[i - 1], result[i]) }
+  claim every mode in all(line) {
+    result.any(given => given.k == mode.k) or every given in result { outranks(given, mode) }
+  }
+
+  // No mode is worse than the one that's shown first.
+  claim if count > 0 {
+    every mode in all(line) { mode.modulus <= result[0].modulus }
+  }
+
+  modes = all(line)
   entries = modes.map(mode => ranking.Entry { k: mode.k, modulus: mode.modulus })
   ranking.top(count, entries).map(entry => modes[entry.k - 1])
 }
 
-pub fn radius(line: Line) -> Figure { dominant(line, 1)[0].modulus }
+pub fn radius(line: Line) -> Figure {
+  claim all(line).any(mode => mode.modulus == result)
+  claim every mode in all(line) { mode.modulus <= result }
+
+  dominant(line, 1)[0].modulus
+}
 
 // Returns cos θ + i sin θ for mode k.
 fn rotation(k: Int, buses: BusCount) -> Complex {

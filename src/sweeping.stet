@@ -16,19 +16,57 @@ pub data Sweep { direction: Direction, from: Gain, to: Gain, step: Step, toleran
 data Trial { gain: Gain, radius: Figure, verdict: Verdict }
 
 pub fn Sweep.report(self, line: Line) -> Text {
-  var trials = List<Trial>(), report = ""
-  for gain in @from..=@to by @step {
-    radius = modes.radius(with_gain(line, @direction, gain))
-    verdict = verdicts.of_figure(radius, @tolerance)
-    trials.push(Trial { gain, radius, verdict })
-    report.add("gain {thousandths_text(gain)} radius {radius} {verdict.name}\n")
+  // Every trial is printed, and the closing lines are chosen from those same trials.
+  claim if @trials(line) returns tried {
+    result == gain_lines(tried) + closing_lines(first_stable(tried), best(tried).gain)
   }
 
-  first = first_stable(trials).map(gain => thousandths_text(gain)) else "none"
-  report + "first-stable {first}\nbest {thousandths_text(best(trials).gain)}\n"
+  trials = @trials(line)
+  gain_lines(trials) + closing_lines(first_stable(trials), best(trials).gain)
+}
+
+fn gain_lines(trials: [Trial]) -> Text {
+  trials
+    .map(
+      trial => "gain {thousandths_text(trial.gain)} radius {trial.radius} {trial.verdict.name}\n"
+    )
+    .join("")
+}
+
+fn closing_lines(first_stable_gain: Gain?, best_gain: Gain) -> Text {
+  first = first_stable_gain.map(gain => thousandths_text(gain)) else "none"
+  "first-stable {first}\nbest {thousandths_text(best_gain)}\n"
+}
+
+fn Sweep.trials(self, line: Line) -> List<Trial> {
+  // R9: the gains are A, A + C and so on, and the next one would be past B.
+  claim every index, trial in result { trial.gain == @from + index * @step and trial.gain <= @to }
+  claim @from + result.size * @step > @to
+
+  // P7: these are the radius and the verdict that `check` is proved to print.
+  claim every trial in result {
+    trial.radius == modes.radius(with_gain(line, @direction, trial.gain))
+      and trial.verdict == verdicts.of_figure(trial.radius, @tolerance)
+  }
+
+  List.filled_by((@to - @from) / @step + 1, index => {
+    gain = @from + index * @step
+    radius = modes.radius(with_gain(line, @direction, gain))
+    Trial { gain, radius, verdict: verdicts.of_figure(radius, @tolerance) }
+  })
 }
 
 fn with_gain(line: Line, direction: Direction, gain: Gain) -> Line {
+  // R9: the chosen gain is replaced at every stop, and nothing else changes.
+  claim result.buses == line.buses and result.stops.size == line.stops.size
+  claim every index, stop in line.stops {
+    result.stops[index] == Stop {
+      ..stop,
+      forward: if direction == :forward { gain } else { stop.forward },
+      backward: if direction == :backward { gain } else { stop.backward },
+    }
+  }
+
   stops = line.stops.map(stop => match direction {
     :forward => Stop { ..stop, forward: gain }
     :backward => Stop { ..stop, backward: gain }

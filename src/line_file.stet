@@ -17,6 +17,8 @@ pub fn Parser.feed(edit self, bytes: [u8]) {
 }
 
 pub fn Parser.finish(take self) -> Line {
+  claim if succeeds { result.stops.all_distinct(stop => stop.name) }
+
   if @first_fault is some(fault) { fail fault }
   @splitter.end_line(record => @draft.add(record))
   buses = @draft.buses else fail Malformed.incomplete
@@ -26,6 +28,7 @@ pub fn Parser.finish(take self) -> Line {
 
 // What the records have said so far.
 type Draft { buses: BusCount? = none, stops: List<Stop> = [] } where stops.size <= max_stops
+  claim @stops.all_distinct(stop => stop.name)
 
 fn Draft.add(edit self, record: Record) {
   bad_line = Malformed.line(record.line_number)

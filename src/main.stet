@@ -25,6 +25,11 @@ fn read_line_file(file: Setting) -> Line {
 
 // Returns the whole output, so that a failure can't follow part of an answer.
 fn answer() -> Text {
+  // Whatever the command, only a line that has a steady state gets an answer.
+  claim if succeeds {
+    any read_line_file(_) returned read { steady.has_steady_state(read) }
+  }
+
   words = Env.args()
   command = arguments.parse(words.map(word => "{word}"))
   line = read_line_file(words[1])
@@ -42,6 +47,18 @@ fn report_failure(exit_code: u8, message: Str) -> u8 {
 }
 
 fn main() -> u8 {
+  // Nothing reaches standard output but a whole answer, once.
+  claim before io.write_stdout(bytes) {
+    any answer() returned whole { bytes == whole.bytes }
+  }
+
+  claim io.write_stdout.calls.size <= 1
+  claim never uses Stdout except [io.write_stdout]
+
+  // A run either writes its answer and exits with 0, or reports one failure and doesn't.
+  claim (result == 0) == (io.write_stdout returned _)
+  claim report_failure.calls.size == if result == 0 { 0 } else { 1 }
+
   output = answer() catch failure {
     return match failure {
       Usage { reason } => report_failure(2, "usage: {reason}")

@@ -218,5 +218,6 @@ test "output that's lost is reported" with scenarios {
     process = scenarios.start_command("check line.txt")
     process.close_output()
     expect process.wait_for_exit(1m) == 1
+    expect process.stderr().starts_with("cannot write: ") and process.stderr().count("\n") == 1
   })
 }

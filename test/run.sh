@@ -43,3 +43,18 @@ done
 
 expect_exit 3 "$PROGRAM" check "$(printf 'two\nlines')"
 test "$(wc -l < err)" -eq 1
+
+# A read that fails is no end of file.
+expect_exit 3 "$PROGRAM" check - < folder
+expect_line err 'cannot read: -'
+test ! -s out
+
+# The records lie all through a file that takes many reads, and each of them adds to the headway.
+awk 'BEGIN {
+  print "buses 2"
+  for (stop = 1; stop <= 500; stop++) printf "stop S%d%2000s1 0 0 0 0 0\n", stop, ""
+}' > wide.txt
+for file in wide.txt -; do
+  cat wide.txt | expect_exit 0 "$PROGRAM" check "$file"
+  expect_line out 'headway 250.000'
+done

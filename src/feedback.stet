@@ -10,14 +10,28 @@ pub fn Feedback.new(stop: Stop) -> Feedback {
   Feedback { ahead: F64(ahead_units) / F64(full_load), behind: F64(stop.backward) / 1000.0 }
 }
 
+// R4 as the spec writes it, with buses counted from 0.
+spec fn passed(stop: Feedback, h: [F64], n: Int) -> F64 {
+  require 0 <= n < h.size
+
+  ahead = if n == 0 { h.size - 1 } else { n - 1 }
+  behind = if n == h.size - 1 { 0 } else { n + 1 }
+  h[n] + stop.ahead * (h[n] - h[ahead]) + stop.behind * (h[behind] - h[n])
+}
+
 // Changes all the headways at once, from their old values.
 pub fn Feedback.apply(self, edit headways: [F64]) {
   require headways.size >= 2
+  claim every bus in 0..headways.size { identical(headways[bus], passed(self, old headways, bus)) }
 
   first = headways[0]
   last = headways.size - 1
   var previous = headways[last]
   for bus in 0..last {
+    invariant every done in 0..bus { identical(headways[done], passed(self, old headways, done)) }
+    invariant every left in bus..headways.size { identical(headways[left], (old headways)[left]) }
+    invariant identical(previous, (old headways)[if bus == 0 { last } else { bus - 1 }])
+
     own = headways[bus]
     headways[bus] = @new_headway(previous, own, headways[bus + 1])
     previous = own

@@ -16,6 +16,8 @@ pub data Trace { delay: Delay, laps: LapCount }
 pub data DelayTooLarge {}
 
 pub fn Trace.report(self, line: Line, headway: Int) -> Text {
+  claim fails == (@delay >= headway)
+
   if @delay >= headway { fail DelayTooLarge {} }
   var excesses = List.filled(line.buses, 0.0)
   excesses[0] = F64(@delay)

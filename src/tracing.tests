@@ -44,6 +44,16 @@ test "bunching is found at its stop, even if the next stop would undo it" {
     == "lap 0 0.150 0.050\nbunched lap 1 stop Crowded bus 2\n"
 }
 
+// With b = 1, each bus takes the headway of the one behind, so two such stops pass bus 2's short
+// headway to bus 1, and then around the ring.
+test "the last bus can bunch at the last stop of the largest line" {
+  passing = List.filled(2, Stop { ..idle_stop(), backward: 1000 })
+  crowded = Stop { ..idle_stop(), name: "Last", rate: 10_000, board: 3000 }
+  line = Line { buses: 200, stops: List.filled(497, idle_stop()) + passing + [crowded] }
+  expect Trace { delay: 50, laps: 1 }.report(line, 100).lines()[1..]
+    == ["bunched lap 1 stop Last bus 200"]
+}
+
 test "a small delay isn't lost beside the longest headway" {
   line = Line { buses: 2, stops: [idle_stop()] }
   report = Trace { delay: 1, laps: 1 }.report(line, 2_160_000_000_000_000_000)

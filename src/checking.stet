@@ -10,6 +10,8 @@ pub type ModeCount = Int where 1 <= it <= 100
 pub data Check { tolerance: Tolerance, top: ModeCount }
 
 pub fn Check.report(self, line: Line, headway: Int) -> Text {
+  claim result.starts_with("headway {thousandths_text(headway)}\n")
+
   // Whatever K is, the radius that's printed is the line's, and the verdict is the one on that
   // radius.
   claim if modes.radius(line) returns worst {

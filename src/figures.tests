@@ -1,6 +1,7 @@
 expect signed_text(0.5.sqrt()) == "0.707107"
 expect signed_text(-12_345_678.0) == "-1.234568e+07"
 expect signed_text(3.0.powi(500)) == "3.636029e+238"
+expect signed_text(-(3.0.powi(499))) == "-1.212010e+238"
 expect Figure(1.002) == Figure { exponent: 0, digits: 1_002_000 }
 expect Figure(12_345_678.0) == Figure { exponent: 7, digits: 1_234_568 }
 

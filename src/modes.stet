@@ -25,7 +25,7 @@ fn Mode.new(stops: [Feedback], k: Int, buses: BusCount) -> Mode {
 }
 
 // Returns all of the line's modes, in order of k.
-pub fn all(line: Line) -> List<Mode> {
+fn all(line: Line) -> List<Mode> {
   // R5: the modes are k = 1 to floor(N/2).
   claim result.size == line.buses / 2
   claim every index, mode in result { mode.k == index + 1 }

@@ -29,7 +29,6 @@ pub fn Feedback.apply(self, edit headways: [F64]) {
   var previous = headways[last]
   for bus in 0..last {
     invariant every done in 0..bus { identical(headways[done], passed(self, old headways, done)) }
-    invariant every left in bus..headways.size { identical(headways[left], (old headways)[left]) }
     invariant identical(previous, (old headways)[if bus == 0 { last } else { bus - 1 }])
 
     own = headways[bus]

@@ -23,24 +23,45 @@ This line is unstable, with a radius of 1.400000. The first of those gains to ma
 
 ## What's proved
 
-- P1 (src/steady.stet): Given the stops' loads, a line is accepted exactly when no stop is saturated
-  and the line isn't overloaded. The saturated stop that's found is the first.
-- P2 (src/verdicts.stet): A radius is undecided exactly when it's within the tolerance of 1, stable
-  exactly when it's below that band, and unstable exactly when it's above.
-- P3 (src/ranking.stet): The ranking gives K distinct modes, or all if there are fewer, in R7's order.
-  None that's left out outranks one that's given.
-- P4 (src/sweeping.stet): The first stable gain is the least one marked stable, and there's none
-  exactly when no gain is. Also, the best gain has the least radius, and is the smallest that does.
+Each proof covers the calls that return. Only working out the headway is proved never to panic.
+Elsewhere, overflow, indexes and the ranges of the spec's limits are checked at run time, where the
+compiler doesn't prove them safe. The proofs start from the line and the options as they were read.
+Reading those, handing them and H to each command, and writing numbers as text are only tested.
 
-These cover the functions that decide, whenever they return. Working out the loads and radii that
-they're given, and printing their answers, is only tested. Overflow and indexes that the compiler
-doesn't prove safe are checked at run time.
+- **The steady state** (P1, R1 to R3; src/steady.stet, src/main.stet). A line gets a headway exactly
+  when no stop is saturated and the line isn't overloaded, and no command answers for any other.
+  A refusal gives the right reason, and names the first saturated stop. H is the exact headway,
+  rounded to the nearest millisecond, halves up.
+- **The verdict** (P2; src/verdicts.stet). A radius is undecided exactly when it's within the
+  tolerance of 1, stable exactly when it's below that band, and unstable exactly when it's above.
+- **The worst modes** (P3, R7; src/ranking.stet, src/modes.stet, src/checking.stet). Of all the modes
+  from 1 to N/2, the ranking gives the first K in R7's order, or all if there are fewer. None that's
+  left out outranks one that's given. `check` ends with the largest of their modulus figures as the
+  radius, and with the verdict on it. Working out each mode's eigenvalue and figure, and printing the
+  `mode` lines, is only tested.
+- **A sweep** (P4, P7, R9, R10; src/sweeping.stet). It tries exactly the gains of R9, each at every
+  stop and with the other gain unchanged. Each gets the radius and verdict that `check` gives that
+  line. Of all those gains, the first stable one is the least that's stable, and there's none exactly
+  when no gain is. The best has the least radius, and is the smallest that does. Writing the gains
+  and their results as text is only tested.
+- **A trace** (R4, R11; src/feedback.stet, src/tracing.stet). Given a stop's a and b, passing it
+  changes every headway from the old values by R4's formula, in binary64. A trace is refused exactly
+  when D ≥ H. Working out a and b, running the laps, rounding and finding the bunched bus are only
+  tested.
+- **Names** (src/line_file.stet). No file is accepted with two stops of the same name.
+- **No partial answer** (src/main.stet). Standard output gets at most one write, which is a finished
+  answer. A run exits with 0 exactly when that write succeeds, and otherwise reports exactly one
+  failure. Which failure that is, and its message and exit code, are only tested.
 
 ## What's only tested
 
-- P5 (the eigenvalues are those of a lap), P6 (headways keep their sum) and P7 (`sweep` agrees with
-  `check`), on generated lines.
-- The headway, the figures and the trace, against a 60-digit model in test/reference.py.
-- Reading the file and the options, each failure's message, and their order.
-- The largest inputs, in test/largest.sh. The largest sweep or trace takes under a second, and memory
-  doesn't grow with the size of the file.
+- P5 (the eigenvalues are those of a lap) and P6 (headways keep their sum), on generated lines. R5's
+  cutoff for a zero factor is tested from both sides, with the least factors that a line can have.
+- A sweep's printed lines, on generated lines and the longest sweep: each `gain` line against `check`
+  (P7), and the closing lines against the `gain` lines.
+- The output of all three commands, against a 60-digit model in test/reference.py, on lines of up to
+  40 buses and 60 stops.
+- Reading the file, against a plain reader, on every one-byte edit of a sample and on generated edits.
+- The options, with both ends of every range, and each failure's message and their order.
+- The largest inputs, in test/largest.sh. Measured by hand, the largest sweep or trace takes under a
+  second, and memory doesn't grow with the size of the file.

@@ -26,12 +26,13 @@ This line is unstable, with a radius of 1.400000. The first of those gains to ma
 Each proof covers the calls that return. Only working out the headway is proved never to panic.
 Elsewhere, overflow, indexes and the ranges of the spec's limits are checked at run time, where the
 compiler doesn't prove them safe. The proofs start from the line and the options as they were read.
-Reading those, handing them and H to each command, and writing numbers as text are only tested.
+Reading those, handing them and H to each command, writing numbers as text, and printing each
+failure's message with its exit code are only tested.
 
 - **The steady state** (P1, R1 to R3; src/steady.stet, src/main.stet). A line gets a headway exactly
   when no stop is saturated and the line isn't overloaded, and no command answers for any other.
-  A refusal gives the right reason, and names the first saturated stop. H is the exact headway,
-  rounded to the nearest millisecond, halves up.
+  The right reason for a refusal is found, and so is the first saturated stop. H is the exact
+  headway, rounded to the nearest millisecond, halves up.
 - **The verdict** (P2; src/verdicts.stet). A radius is undecided exactly when it's within the
   tolerance of 1, stable exactly when it's below that band, and unstable exactly when it's above.
 - **The worst modes** (P3, R7; src/ranking.stet, src/modes.stet, src/checking.stet). Of all the modes
@@ -46,12 +47,13 @@ Reading those, handing them and H to each command, and writing numbers as text a
   and their results as text is only tested.
 - **A trace** (R4, R11; src/feedback.stet, src/tracing.stet). Given a stop's a and b, passing it
   changes every headway from the old values by R4's formula, in binary64. A trace is refused exactly
-  when D ≥ H. Working out a and b, running the laps, rounding and finding the bunched bus are only
-  tested.
-- **Names** (src/line_file.stet). No file is accepted with two stops of the same name.
-- **No partial answer** (src/main.stet). Standard output gets at most one write, which is a finished
-  answer. A run exits with 0 exactly when that write succeeds, and otherwise reports exactly one
-  failure. Which failure that is, and its message and exit code, are only tested.
+  when D ≥ H. Working out a and b, the starting headways, running the laps, rounding and finding the
+  bunched bus are only tested.
+- **Names** (src/line_file.stet). The line that's read never has two stops of the same name. That a
+  file which repeats a name is refused is only tested.
+- **Exit 0 means a whole answer** (src/main.stet). Nothing is written to standard output until the
+  answer is finished, and it's written once. A run exits with 0 exactly when that write succeeds.
+  A write that fails, as on a full disk, may leave the start of the answer behind.
 
 ## What's only tested
 

@@ -47,7 +47,7 @@ fn report_failure(exit_code: u8, message: Str) -> u8 {
 }
 
 fn main() -> u8 {
-  // Nothing reaches standard output but a whole answer, once.
+  // Only a whole answer is handed to standard output, and only once.
   claim before io.write_stdout(bytes) {
     any answer() returned whole { bytes == whole.bytes }
   }

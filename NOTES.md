@@ -16,7 +16,7 @@
 4. `first-stable` is the least gain that was found stable, and is `none` only if no gain was.
 5. The commands describe the same line: a sweep says what `check` would say of each gain, and the
    eigenvalues are those of the lap that `trace` runs.
-6. A trace neither makes nor loses time: each lap's headways add up to N × H.
+6. A trace neither makes nor loses time: each lap's headways add up to N × H, within P6's bound.
 7. A bad file or command line gets one line that names the first fault, and no partial answer.
 
 ## Other rules
@@ -29,4 +29,5 @@
 - If the output can't be written, the program prints `cannot write: ` and a reason, and exits with 1.
 - H may round to 0.000. `check` and `sweep` still answer, and `trace` says `delay too large`.
 - `trace` holds each headway as H, exactly, plus a binary64 excess, so a small delay isn't lost beside
-  a long headway. A headway on an exact tie rounds up, as H does.
+  a long headway. A headway that's exactly halfway between two milliseconds may round either way
+  (R13), unlike H.

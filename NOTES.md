@@ -1,9 +1,16 @@
 # Notes
 
 ## Open questions
-- R13 bounds the error of `check`, but not of `trace`. On a line whose stops shrink a delay by 16 or
-  more orders of magnitude and then grow it again, binary64 rounding noise grows too, so `trace` can
-  report bunching where `check` says stable. Should `trace` warn of that? Today it doesn't.
+- R13 has `trace` use binary64, and doesn't bound its error. On a line whose stops shrink a delay and
+  then grow it again by billions of times, rounding noise can reach the printed headways. From about
+  10^16 times, the closing line can be wrong either way, though `check` is still right. Should
+  `trace` warn of such a line, refuse it, or use more precision? Each would change the spec, so today
+  it does none of them. In these examples every stop is `stop NAME 60 0 0 0 FORWARD BACKWARD`, and the
+  options are `--delay 60 --laps 20`.
+  - False bunching: 2 buses, one stop with the gains `0.27 0.23`, then 38 with `0.9 1`. The first stop
+    removes the delay and the radius is 0.000000, but `trace` bunches in lap 2.
+  - Missed bunching: 3 buses, 30 stops with `0.32 0.34`, then 170 with `1 1`. The radius is 1.606938
+    and the exact model bunches in lap 9, but `trace` ends with `spaced laps 20`.
 - Does P5 mean an exact lap? It's read that way. A wave that's carried through a long lap in binary64
   can miss R13's bound, because its rounding noise grows with the fastest mode, and not with its own.
 

@@ -21,6 +21,9 @@ makes the line stable. `trace` follows one late bus, lap by lap. FILE may be `-`
 This line is unstable, with a radius of 1.400000. The first of those gains to make it stable is
 0.300. With no holding, the delay bunches bus 2 in lap 4.
 
+If a stretch of stops multiplies a delay by billions, trust `check` over `trace`, whose
+rounding errors grow just as much. NOTES.md has examples.
+
 ## What's proved
 
 Each proof covers the calls that return. Only working out the headway is proved never to panic.

@@ -1,18 +1,7 @@
 # Notes
 
 ## Open questions
-- R13 has `trace` use binary64, and doesn't bound its error. On a line whose stops shrink a delay and
-  then grow it again by billions of times, rounding noise can reach the printed headways. From about
-  10^16 times, the closing line can be wrong either way, though `check` is still right. Should
-  `trace` warn of such a line, refuse it, or use more precision? Each would change the spec, so today
-  it does none of them. In these examples every stop is `stop NAME 60 0 0 0 FORWARD BACKWARD`, and the
-  options are `--delay 60 --laps 20`.
-  - False bunching: 2 buses, one stop with the gains `0.27 0.23`, then 38 with `0.9 1`. The first stop
-    removes the delay and the radius is 0.000000, but `trace` bunches in lap 2.
-  - Missed bunching: 3 buses, 30 stops with `0.32 0.34`, then 170 with `1 1`. The radius is 1.606938
-    and the exact model bunches in lap 9, but `trace` ends with `spaced laps 20`.
-- Does P5 mean an exact lap? It's read that way. A wave that's carried through a long lap in binary64
-  can miss R13's bound, because its rounding noise grows with the fastest mode, and not with its own.
+None.
 
 ## Rules that must always hold
 1. A line with no steady state never gets an answer, and a line that has one is never called
@@ -25,6 +14,12 @@
    eigenvalues are those of the lap that `trace` runs.
 6. A trace neither makes nor loses time: each lap's headways add up to N × H, within P6's bound.
 7. A bad file or command line gets one line that names the first fault, and no partial answer.
+8. A plan changes only the chosen gain at its own stops. Every radius, verdict and trace shown for it
+   is exactly what I'd get by writing it into the file.
+9. Each stop that `place` adds lowers the radius, and no remaining candidate would have lowered it
+   more. It never chooses a stop twice, a stop outside my list, or more than M.
+10. `place` ends with `stable` exactly when its last verdict is stable, and with `stalled` only when
+    no remaining candidate lowers the radius.
 
 ## Other rules
 - FILE is the second argument even if it looks like an option, so `check --tol` reads a file of that
@@ -34,7 +29,9 @@
 - The input is read to its end before a malformed line is reported, since `cannot read` comes first.
 - In a message, an argument's control characters and invalid bytes are escaped, to keep it one line.
 - If the output can't be written, the program prints `cannot write: ` and a reason, and exits with 1.
-- H may round to 0.000. `check` and `sweep` still answer, and `trace` says `delay too large`.
+- H may round to 0.000. `trace` then says `delay too large`, and the other commands still answer.
 - `trace` holds each headway as H, exactly, plus a binary64 excess, so a small delay isn't lost beside
   a long headway. A headway that's exactly halfway between two milliseconds may round either way
   (R13), unlike H.
+- A name in LIST is ill-formed if no file could hold it, so one of 65 characters is a usage failure.
+- `place` refuses an unknown stop even if the line is stable already, so that it would choose nothing.

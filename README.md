@@ -21,8 +21,17 @@ makes the line stable. `trace` follows one late bus, lap by lap. FILE may be `-`
 This line is unstable, with a radius of 1.400000. The first of those gains to make it stable is
 0.300. With no holding, the delay bunches bus 2 in lap 4.
 
-If a stretch of stops multiplies a delay by billions, trust `check` over `trace`, whose
-rounding errors grow just as much. NOTES.md has examples.
+## Where a trace can be wrong
+
+`trace` works in binary64, and gives no warning when that isn't enough. If a stretch of stops
+multiplies a delay by billions, trust `check` over `trace`, whose rounding errors grow just as much.
+From about 10^16 times, the closing line can be wrong either way. In these examples every stop is
+`stop NAME 60 0 0 0 FORWARD BACKWARD`, and the options are `--delay 60 --laps 20`.
+
+- False bunching: 2 buses, one stop with the gains `0.27 0.23`, then 38 with `0.9 1`. The first stop
+  removes the delay and the radius is 0.000000, but `trace` bunches in lap 2.
+- Missed bunching: 3 buses, 30 stops with `0.32 0.34`, then 170 with `1 1`. The radius is 1.606938
+  and the exact model bunches in lap 9, but `trace` ends with `spaced laps 20`.
 
 ## What's proved
 

@@ -3,7 +3,7 @@
 // R4 uses only differences between headways, so it's applied here to each headway's excess over H,
 // in milliseconds. Were H added in, a float would lose an excess that's small beside it, even
 // though later stops may grow that excess again. One that's small beside the rounding errors of
-// earlier stops can still be lost, which is an open question in NOTES.md.
+// earlier stops can still be lost, as README.md warns.
 import ./bus_line { Line }
 import ./feedback { Feedback }
 import ./numbers { thousandths_text }

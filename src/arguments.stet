@@ -1,9 +1,10 @@
 // Reads the command line. std/cli would accept forms that the spec refuses, such as `--top=2` and
 // an option before FILE.
-import ./bus_line { Gain }
+import ./bus_line { Gain, StopName }
 import ./checking { Check, ModeCount }
 import ./numbers { parse_integer, parse_millionths, parse_thousandths }
-import ./sweeping { Direction, Step, Sweep }
+import ./plans { Direction, StopList }
+import ./sweeping { Step, Sweep }
 import ./tracing { Delay, LapCount, Trace }
 import ./verdicts { Tolerance }
 
@@ -31,7 +32,7 @@ fn parse_check(words: [Text]) -> Check {
 }
 
 fn parse_sweep(words: [Text]) -> Sweep {
-  options = Options(words, ["--gain", "--from", "--to", "--step", "--tol"])
+  options = Options(words, ["--gain", "--from", "--to", "--step", "--at", "--tol"])
   direction = options.required("--gain", "forward or backward", text => Direction.from_name(text))
   from = options.gain("--from")
   to = options.gain("--to")
@@ -41,7 +42,7 @@ fn parse_sweep(words: [Text]) -> Sweep {
     "from 0.001 to 1, with at most three decimals",
     text => Step.of(try parse_thousandths(text)),
   )
-  Sweep { direction, from, to, step, tolerance: options.tolerance() }
+  Sweep { direction, from, to, step, at: options.at(), tolerance: options.tolerance() }
 }
 
 fn parse_trace(words: [Text]) -> Trace {
@@ -86,6 +87,17 @@ fn Options.gain(self, name: Str) -> Gain {
     "from 0 to 1, with at most three decimals",
     text => Gain.of(try parse_thousandths(text)),
   )
+}
+
+fn Options.at(self) -> StopList? {
+  if not @values.has("--at") { return none }
+  some(@required("--at", "stop names joined by commas, each given once", parse_stop_list))
+}
+
+fn parse_stop_list(text: Str) -> StopList? {
+  var names = List<StopName>()
+  for name in text.split(',') { names.push(try StopName.of(name)) }
+  StopList.of(names)
 }
 
 fn Options.tolerance(self) -> Tolerance {

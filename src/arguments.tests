@@ -29,6 +29,24 @@ test "trace accepts both ends of each option's range" {
   expect parsed("trace f --delay {delay_text} --laps {laps}") == :trace(Trace { delay, laps })
 }
 
+test "a list keeps its order, and may hold any name that a file can" {
+  longest = "x".repeat(64)
+  expect parse_stop_list("b,B,--at,0,_,{longest}") is some(names)
+    and names == ["b", "B", "--at", "0", "_", longest]
+}
+
+test "a list may not have an empty, ill-formed or repeated name" {
+  for text in ["", ",", "A,", ",A", "A,,B", "A, B", "A B", "A;B", "é", "A\n", "A,A", "A,B,A"] {
+    expect parse_stop_list(text) is none
+  }
+
+  expect parse_stop_list("x".repeat(65)) is none
+}
+
+fn written_list(at: StopList?) -> List<Text> {
+  if at is some(names) { ["--at {names.join(",")}"] } else { [] }
+}
+
 // Returns the command's name and all of its options.
 fn written(command: Command) -> (Text, List<Text>) {
   match command {
@@ -41,7 +59,7 @@ fn written(command: Command) -> (Text, List<Text>) {
         "--to {thousandths_text(sweep.to)}",
         "--step {thousandths_text(sweep.step)}",
         "--tol {millionths_text(sweep.tolerance)}",
-      ],
+      ] + written_list(sweep.at),
     )
     :trace(traced) =>
       ("trace", ["--delay {thousandths_text(traced.delay)}", "--laps {traced.laps}"])

@@ -5,6 +5,7 @@ import system { Setting }
 import ./arguments { Usage }
 import ./bus_line { Line }
 import ./line_file
+import ./plans { UnknownStop }
 import ./records { Malformed }
 import ./steady { NoSteadyState }
 import ./tracing { DelayTooLarge }
@@ -67,6 +68,7 @@ fn main() -> u8 {
       Malformed(:incomplete) => report_failure(4, "malformed: incomplete")
       NoSteadyState(:saturated(name)) => report_failure(5, "saturated: {name}")
       NoSteadyState(:overloaded) => report_failure(5, "overloaded")
+      UnknownStop { name } => report_failure(5, "unknown stop: {name}")
       DelayTooLarge {} => report_failure(5, "delay too large")
     }
   }

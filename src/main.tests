@@ -3,6 +3,16 @@ import server/scenarios { CommandResult, run_command }
 
 const two_stops = "buses 4\nstop A 540 30 2 3 0 0\nstop B 540 30 2 3 0 0\n"
 
+const five_stops = """
+  buses 6
+  stop Depot 300 30 0.5 3 0 0
+  stop Market 240 20 3 3 0 0
+  stop School 280 20 1 3 0 0.05
+  stop Station 320 40 4 3 0.1 0
+  stop Park 260 20 1.5 2 0 0
+
+  """
+
 fn with_tool(scene: fn()) {
   scenarios.run(main, autostart: false, files: [("line.txt", two_stops)], scene)
 }
@@ -101,6 +111,21 @@ test "sweep: a range may hold just one gain" with scenarios {
   })
 }
 
+test "sweep: the given example of --at, whose order doesn't matter" with scenarios {
+  list = each("Park,Market", "Market,Park")
+  with_tool(() => {
+    command = "sweep - --gain forward --from 0 --to 0.6 --step 0.2 --at {list}"
+    expect run_command(command, five_stops) == printed([
+      "gain 0.000 radius 1.801800 unstable",
+      "gain 0.200 radius 0.976323 stable",
+      "gain 0.400 radius 0.848475 stable",
+      "gain 0.600 radius 0.805907 stable",
+      "first-stable 0.200",
+      "best 0.600",
+    ])
+  })
+}
+
 test "sweep: bad options" with scenarios {
   options = each(
     "--from 0 --to 1 --step 1",
@@ -113,6 +138,9 @@ test "sweep: bad options" with scenarios {
     "--gain forward --from 0 --to 1 --step 0",
     "--gain forward --from 0 --to 1 --step 1.001",
     "--gain forward --from 0 --to 1 --step 1 --top 1",
+    "--gain forward --from 0 --to 1 --step 1 --at",
+    "--gain forward --from 0 --to 1 --step 1 --at A,A",
+    "--gain forward --from 0 --to 1 --step 1 --at A --at B",
   )
   with_tool(() => expect_usage_failure("sweep absent {options}"))
 }
@@ -195,6 +223,7 @@ test "each fault of a file has its message and exit code" with scenarios {
   (name, options) = each(
     ("check", ""),
     ("sweep", "--gain forward --from 0 --to 1 --step 1"),
+    ("sweep", "--gain forward --from 0 --to 1 --step 1 --at Zoo"),
     ("trace", "--delay 36000 --laps 1"),
   )
   with_tool(() => {
@@ -210,6 +239,14 @@ test "each fault of a file has its message and exit code" with scenarios {
 
     half_loaded = ["A", "B", "C", "D"].map(stop => "stop {stop} 100 0 10 3 0 0\n")
     expect run_command(command, "buses 2\n" + half_loaded.join("")) == refused(5, "overloaded")
+  })
+}
+
+test "the first name in the list that the file lacks is reported" with scenarios {
+  command = "sweep - --gain forward --from 0 --to 1 --step 1"
+  (list, first) = each(("Park,market,Zoo", "market"), ("Zoo,Art", "Zoo"), ("Depot,Par", "Par"))
+  with_tool(() => {
+    expect run_command("{command} --at {list}", five_stops) == refused(5, "unknown stop: {first}")
   })
 }
 

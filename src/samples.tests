@@ -1,5 +1,6 @@
 // Lines for the tests of several modules.
-import ./bus_line { BusCount, Gain, Line, Stop }
+import ./bus_line { BusCount, Gain, Line, Stop, StopName }
+import ./plans { Direction, StopList }
 
 // A stop that has no passengers and no control, so it leaves the headways alone.
 pub fn idle_stop() -> Stop {
@@ -23,14 +24,41 @@ pub data BusyStop { rate: UnsaturatedRate, forward: Gain, backward: Gain }
 pub type UnsaturatedRate = Int where 0 <= it < 20_000
 pub type BusyStops = List<BusyStop> where 1 <= it.size <= 500
 
+// The stops are named S0, S1 and so on.
 pub fn busy_line(buses: BusCount, drawn: BusyStops) -> Line {
   base = Stop { ..idle_stop(), run: 600_000, board: 3000 }
-  stops = drawn.map(stop => Stop {
+  stops = List.filled_by(drawn.size, index => Stop {
     ..base,
-    rate: stop.rate,
-    forward: stop.forward,
-    backward: stop.backward,
+    name: "S{index}",
+    rate: drawn[index].rate,
+    forward: drawn[index].forward,
+    backward: drawn[index].backward,
   })
 
   Line { buses, stops }
+}
+
+// Generated names are never those of a line's stops, so this makes a list from drawn numbers. With
+// no numbers, there's no list.
+pub fn picked_stops(stops: BusyStops, picks: [u16]) -> StopList? {
+  var names = List<StopName>()
+  for pick in picks { names.push_unique("S{pick % stops.size}") }
+  StopList.of(names)
+}
+
+// The line that a planner would get by editing the file.
+pub fn edited_line(
+  buses: BusCount,
+  stops: BusyStops,
+  direction: Direction,
+  gain: Gain,
+  at: StopList?,
+) -> Line {
+  var edited = copy stops
+  for index, edit stop in edited {
+    if at is some(names) and not names.has("S{index}") { continue }
+    if direction == :forward { stop.forward = gain } else { stop.backward = gain }
+  }
+
+  busy_line(buses, edited)
 }

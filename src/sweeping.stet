@@ -1,27 +1,32 @@
 // The `sweep` command (R9 and R10).
-import ./bus_line { Gain, Line, Stop }
+import ./bus_line { Gain, Line }
 import ./figures { Figure }
 import ./modes
 import ./numbers { thousandths_text }
+import ./plans { Direction, StopList, with_gain }
 import ./verdicts { Tolerance, Verdict }
-
-pub type Direction = forward | backward
 
 // In thousandths.
 pub type Step = Int where 1 <= it <= 1000
 
-pub data Sweep { direction: Direction, from: Gain, to: Gain, step: Step, tolerance: Tolerance }
-  where from <= to
+pub data Sweep {
+  direction: Direction,
+  from: Gain,
+  to: Gain,
+  step: Step,
+  at: StopList? = none,
+  tolerance: Tolerance,
+} where from <= to
 
 data Trial { gain: Gain, radius: Figure, verdict: Verdict }
 
 pub fn Sweep.report(self, line: Line) -> Text {
   // Every trial is printed, and the closing lines are chosen from those same trials.
-  claim if @trials(line) returns tried {
-    result == gain_lines(tried) + closing_lines(first_stable(tried), best(tried).gain)
+  claim if plans.select(line, @at) returns selected and @trials(line, selected) returns tried {
+    succeeds and result == gain_lines(tried) + closing_lines(first_stable(tried), best(tried).gain)
   }
 
-  trials = @trials(line)
+  trials = @trials(line, plans.select(line, @at))
   gain_lines(trials) + closing_lines(first_stable(trials), best(trials).gain)
 }
 
@@ -38,41 +43,22 @@ fn closing_lines(first_stable_gain: Gain?, best_gain: Gain) -> Text {
   "first-stable {first}\nbest {thousandths_text(best_gain)}\n"
 }
 
-fn Sweep.trials(self, line: Line) -> List<Trial> {
+fn Sweep.trials(self, line: Line, selected: [Size]) -> List<Trial> {
   // R9: the gains are A, A + C and so on, and the next one would be past B.
   claim every index, trial in result { trial.gain == @from + index * @step and trial.gain <= @to }
   claim @from + result.size * @step > @to
 
   // P7: these are the radius and the verdict that `check` is proved to print.
   claim every trial in result {
-    trial.radius == modes.radius(with_gain(line, @direction, trial.gain))
+    trial.radius == modes.radius(with_gain(line, @direction, trial.gain, selected))
       and trial.verdict == verdicts.of_figure(trial.radius, @tolerance)
   }
 
   List.filled_by((@to - @from) / @step + 1, index => {
     gain = @from + index * @step
-    radius = modes.radius(with_gain(line, @direction, gain))
+    radius = modes.radius(with_gain(line, @direction, gain, selected))
     Trial { gain, radius, verdict: verdicts.of_figure(radius, @tolerance) }
   })
-}
-
-fn with_gain(line: Line, direction: Direction, gain: Gain) -> Line {
-  // R9: the chosen gain is replaced at every stop, and nothing else changes.
-  claim result.buses == line.buses and result.stops.size == line.stops.size
-  claim every index, stop in line.stops {
-    result.stops[index] == Stop {
-      ..stop,
-      forward: if direction == :forward { gain } else { stop.forward },
-      backward: if direction == :backward { gain } else { stop.backward },
-    }
-  }
-
-  stops = line.stops.map(stop => match direction {
-    :forward => Stop { ..stop, forward: gain }
-    :backward => Stop { ..stop, backward: gain }
-  })
-
-  Line { buses: line.buses, stops }
 }
 
 fn first_stable(trials: [Trial]) -> Gain? {

@@ -1,22 +1,20 @@
 import ./bus_line { BusCount }
 import ./checking { Check }
-import ./samples { BusyStop, BusyStops, busy_line }
+import ./samples { BusyStop, BusyStops, busy_line, edited_line, picked_stops }
 
 test "P7: each gain line says what check says with that gain written in" (
   buses: BusCount,
   stops: BusyStops,
-  sweep: Sweep,
+  drawn: Sweep,
+  picks: List<u16>,
 ) {
+  sweep = Sweep { ..drawn, at: each(none, picked_stops(stops, picks)) }
   lines = sweep.report(busy_line(buses, stops)).lines().map(line => "{line}")
   expect lines.size == (sweep.to - sweep.from) / sweep.step + 3
   for index, line in lines[..lines.size - 2] {
     gain = sweep.from + index * sweep.step
-    var rewritten = copy stops
-    for edit stop in rewritten {
-      if sweep.direction == :forward { stop.forward = gain } else { stop.backward = gain }
-    }
-
-    checked = Check { tolerance: sweep.tolerance, top: 3 }.report(busy_line(buses, rewritten), 0)
+    edited = edited_line(buses, stops, sweep.direction, gain, sweep.at)
+    checked = Check { tolerance: sweep.tolerance, top: 3 }.report(edited, 0)
     ["gain", printed_gain, "radius", radius, verdict] =
       line.split(' ').list() else panic("not a gain line")
     expect printed_gain == thousandths_text(gain)
@@ -44,8 +42,10 @@ fn expect_closing_lines_follow(report: Str) {
 test "R10: the closing lines follow from the gain lines" (
   buses: BusCount,
   stops: BusyStops,
-  sweep: Sweep,
+  drawn: Sweep,
+  picks: List<u16>,
 ) {
+  sweep = Sweep { ..drawn, at: each(none, picked_stops(stops, picks)) }
   expect_closing_lines_follow(sweep.report(busy_line(buses, stops)))
 }
 

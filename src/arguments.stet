@@ -3,12 +3,12 @@
 import ./bus_line { Gain, StopName }
 import ./checking { Check, ModeCount }
 import ./numbers { parse_integer, parse_millionths, parse_thousandths }
-import ./plans { Direction, StopList }
+import ./plans { Direction, Plan, StopList }
 import ./sweeping { Step, Sweep }
 import ./tracing { Delay, LapCount, Trace }
 import ./verdicts { Tolerance }
 
-pub type Command = check(Check) | sweep(Sweep) | trace(Trace)
+pub type Command = check(Check, Plan?) | sweep(Sweep) | trace(Trace, Plan?)
 
 pub data Usage { reason: Text }
 
@@ -19,21 +19,21 @@ const default_top = 3
 pub fn parse(words: [Text]) -> Command {
   name = words.first() else fail Usage { reason: "expected a command: check, sweep or trace" }
   match name {
-    "check" => :check(parse_check(words))
-    "sweep" => :sweep(parse_sweep(words))
-    "trace" => :trace(parse_trace(words))
+    "check" => parse_check(words)
+    "sweep" => parse_sweep(words)
+    "trace" => parse_trace(words)
     else => fail Usage { reason: "unknown command {name}: expected check, sweep or trace" }
   }
 }
 
-fn parse_check(words: [Text]) -> Check {
-  options = Options(words, ["--tol", "--top"])
-  Check { tolerance: options.tolerance(), top: options.top() }
+fn parse_check(words: [Text]) -> Command {
+  options = Options(words, ["--tol", "--top", "--gain", "--value", "--at"])
+  :check(Check { tolerance: options.tolerance(), top: options.top() }, options.optional_plan())
 }
 
-fn parse_sweep(words: [Text]) -> Sweep {
+fn parse_sweep(words: [Text]) -> Command {
   options = Options(words, ["--gain", "--from", "--to", "--step", "--at", "--tol"])
-  direction = options.required("--gain", "forward or backward", text => Direction.from_name(text))
+  direction = options.direction()
   from = options.gain("--from")
   to = options.gain("--to")
   if from > to { fail Usage { reason: "--from must be at most --to" } }
@@ -42,11 +42,11 @@ fn parse_sweep(words: [Text]) -> Sweep {
     "from 0.001 to 1, with at most three decimals",
     text => Step.of(try parse_thousandths(text)),
   )
-  Sweep { direction, from, to, step, at: options.at(), tolerance: options.tolerance() }
+  :sweep(Sweep { direction, from, to, step, at: options.at(), tolerance: options.tolerance() })
 }
 
-fn parse_trace(words: [Text]) -> Trace {
-  options = Options(words, ["--delay", "--laps"])
+fn parse_trace(words: [Text]) -> Command {
+  options = Options(words, ["--delay", "--laps", "--gain", "--value", "--at"])
   delay = options.required(
     "--delay",
     "from 0 to 36000, with at most three decimals",
@@ -57,7 +57,7 @@ fn parse_trace(words: [Text]) -> Trace {
     "an integer from 1 to 1000",
     text => LapCount.of(try parse_integer(text)),
   )
-  Trace { delay, laps }
+  :trace(Trace { delay, laps }, options.optional_plan())
 }
 
 type Options { values: Map<Text, Text> }
@@ -79,6 +79,19 @@ fn Options.new(words: [Text], known: [Str]) -> Options {
 fn Options.required<T>(self, name: Str, expected: Str, parse_value: fn(Str) -> T?) -> T {
   text = @values.get(name) else fail Usage { reason: "{name} is required" }
   parse_value(text) else fail Usage { reason: "{name} must be {expected}" }
+}
+
+// Any one of a plan's options makes --gain and --value required.
+fn Options.optional_plan(self) -> Plan? {
+  if ["--gain", "--value", "--at"].any(name => @values.has(name)) { @plan() } else { none }
+}
+
+fn Options.plan(self) -> Plan {
+  Plan { direction: @direction(), gain: @gain("--value"), at: @at() }
+}
+
+fn Options.direction(self) -> Direction {
+  @required("--gain", "forward or backward", text => Direction.from_name(text))
 }
 
 fn Options.gain(self, name: Str) -> Gain {

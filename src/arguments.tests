@@ -6,7 +6,8 @@ fn parsed(command_line: Str) -> Command { parse(command_line.words().map(word =>
 test "check accepts both ends of each option's range" {
   (tolerance_text, tolerance) = each(("0", 0), ("0.000001", 1), ("00.500000", 500_000))
   top = each(1, 100)
-  expect parsed("check f --top {top} --tol {tolerance_text}") == :check(Check { tolerance, top })
+  expect parsed("check f --top {top} --tol {tolerance_text}")
+    == :check(Check { tolerance, top }, none)
 }
 
 test "sweep accepts both ends of each option's range, and --from may equal --to" {
@@ -26,7 +27,13 @@ test "sweep accepts both ends of each option's range, and --from may equal --to"
 test "trace accepts both ends of each option's range" {
   (delay_text, delay) = each(("0", 0), ("36000", 36_000_000))
   laps = each(1, 1000)
-  expect parsed("trace f --delay {delay_text} --laps {laps}") == :trace(Trace { delay, laps })
+  expect parsed("trace f --delay {delay_text} --laps {laps}") == :trace(Trace { delay, laps }, none)
+}
+
+test "a plan accepts both ends of --value's range" {
+  (text, gain) = each(("0", 0), ("1.000", 1000))
+  expect parsed("check f --value {text} --gain backward")
+    == :check(Check { tolerance: 1000, top: 3 }, Plan { direction: :backward, gain, at: none })
 }
 
 test "a list keeps its order, and may hold any name that a file can" {
@@ -47,10 +54,18 @@ fn written_list(at: StopList?) -> List<Text> {
   if at is some(names) { ["--at {names.join(",")}"] } else { [] }
 }
 
+fn written_plan(plan: Plan?) -> List<Text> {
+  Plan { direction, gain, at } = plan else return []
+  ["--gain {direction.name}", "--value {thousandths_text(gain)}"] + written_list(at)
+}
+
 // Returns the command's name and all of its options.
 fn written(command: Command) -> (Text, List<Text>) {
   match command {
-    :check(check) => ("check", ["--tol {millionths_text(check.tolerance)}", "--top {check.top}"])
+    :check(check, plan) => (
+      "check",
+      ["--tol {millionths_text(check.tolerance)}", "--top {check.top}"] + written_plan(plan),
+    )
     :sweep(sweep) => (
       "sweep",
       [
@@ -61,8 +76,10 @@ fn written(command: Command) -> (Text, List<Text>) {
         "--tol {millionths_text(sweep.tolerance)}",
       ] + written_list(sweep.at),
     )
-    :trace(traced) =>
-      ("trace", ["--delay {thousandths_text(traced.delay)}", "--laps {traced.laps}"])
+    :trace(traced, plan) => (
+      "trace",
+      ["--delay {thousandths_text(traced.delay)}", "--laps {traced.laps}"] + written_plan(plan),
+    )
   }
 }
 
@@ -76,11 +93,11 @@ test "a command that's written reads back, with its options in any order" (
   expect parsed("{name} f {options.join(" ")}") == command
 }
 
-// Each of these is either given already, or belongs to another command.
+// Each of these is given already, belongs to another command, or is half of a plan.
 test "a command that has all of its options accepts no other" (command: Command) {
   (name, options) = written(command)
   for option in [
-    "tol 0", "top 1", "gain forward", "from 0", "to 1", "step 1", "delay 0", "laps 1",
+    "tol 0", "top 1", "gain forward", "from 0", "to 1", "step 1", "delay 0", "laps 1", "value 0",
   ] {
     expect parsed("{name} f {options.join(" ")} --{option}") fails Usage { .. }
   }

@@ -34,11 +34,11 @@ fn answer() -> Text {
   words = Env.args()
   command = arguments.parse(words.map(word => "{word}"))
   line = read_line_file(words[1])
-  headway = steady.headway(line)
+  headway = steady.headway(line)  // No gain affects this, so it holds for any plan too.
   match command {
-    :check(check) => check.report(line, headway)
+    :check(check, plan) => check.report(plans.apply(plan, line), headway)
     :sweep(sweep) => sweep.report(line)
-    :trace(traced) => traced.report(line, headway)
+    :trace(traced, plan) => traced.report(plans.apply(plan, line), headway)
   }
 }
 

@@ -1,5 +1,9 @@
 // These tests run the real main on a simulated machine.
 import server/scenarios { CommandResult, run_command }
+import ./bus_line { BusCount, Gain }
+import ./numbers { thousandths_text }
+import ./plans { Direction }
+import ./samples { BusyStops, busy_line, edited_line, file_text, picked_stops }
 
 const two_stops = "buses 4\nstop A 540 30 2 3 0 0\nstop B 540 30 2 3 0 0\n"
 
@@ -188,6 +192,62 @@ test "trace: bad options" with scenarios {
   with_tool(() => expect_usage_failure("trace absent {options}"))
 }
 
+test "plans: the given examples" with scenarios {
+  with_tool(() => {
+    command = "check - --at Station,Depot --gain backward --value 0.35 --top 2"
+    expect run_command(command, five_stops) == printed([
+      "headway 276.923",
+      "mode 1 re 0.487487 im 0.826311 modulus 0.959392",
+      "mode 2 re 0.127495 im 0.580658 modulus 0.594490",
+      "radius 0.959392",
+      "verdict stable",
+    ])
+
+    file = "buses 2\nstop A 250 20 2 3 0 0\nstop B 250 20 2 3 0.05 0\n"
+    expect run_command("trace - --delay 40 --laps 2 --gain forward --value 0.3 --at B", file)
+      == printed([
+        "lap 0 340.000 260.000",
+        "lap 1 328.800 271.200",
+        "lap 2 320.736 279.264",
+        "spaced laps 2",
+      ])
+  })
+}
+
+test "P8: check and trace answer as if the plan were written into the file" (
+  buses: BusCount,
+  stops: BusyStops,
+  direction: Direction,
+  gain: Gain,
+  picks: List<u16>,
+) with scenarios {
+  at = each(none, picked_stops(stops, picks))
+  list = at.map(names => " --at {names.join(",")}") else ""
+  plan = "--gain {direction.name} --value {thousandths_text(gain)}{list}"
+  with_tool(() => {
+    for command in ["check - --top 100", "trace - --delay 1 --laps 3"] {
+      expect run_command("{command} {plan}", file_text(busy_line(buses, stops)))
+        == run_command(command, file_text(edited_line(buses, stops, direction, gain, at)))
+    }
+  })
+}
+
+test "plans: bad options" with scenarios {
+  command = each("check absent", "trace absent --delay 1 --laps 1")
+  options = each(
+    "--gain forward",
+    "--value 0.1",
+    "--at A",
+    "--gain forward --at A",
+    "--value 0.1 --at A",
+    "--gain both --value 0.1",
+    "--gain forward --value 1.001",
+    "--gain forward --value 0.0001",
+    "--gain forward --value 0.1 --at A,",
+  )
+  with_tool(() => expect_usage_failure("{command} {options}"))
+}
+
 test "a bad command line is reported before the file is read" with scenarios {
   with_tool(() => {
     for words in [
@@ -222,9 +282,11 @@ fn expect_usage_failure(words: Str) {
 test "each fault of a file has its message and exit code" with scenarios {
   (name, options) = each(
     ("check", ""),
+    ("check", "--gain forward --value 1 --at Zoo"),
     ("sweep", "--gain forward --from 0 --to 1 --step 1"),
     ("sweep", "--gain forward --from 0 --to 1 --step 1 --at Zoo"),
     ("trace", "--delay 36000 --laps 1"),
+    ("trace", "--delay 36000 --laps 1 --gain forward --value 1 --at Zoo"),
   )
   with_tool(() => {
     expect run_command("{name} absent.txt {options}") == refused(3, "cannot read: absent.txt")
@@ -243,7 +305,11 @@ test "each fault of a file has its message and exit code" with scenarios {
 }
 
 test "the first name in the list that the file lacks is reported" with scenarios {
-  command = "sweep - --gain forward --from 0 --to 1 --step 1"
+  command = each(
+    "check - --gain forward --value 0.3",
+    "sweep - --gain forward --from 0 --to 1 --step 1",
+    "trace - --delay 9000 --laps 2 --gain forward --value 0.3",  // The delay is too large as well.
+  )
   (list, first) = each(("Park,market,Zoo", "market"), ("Zoo,Art", "Zoo"), ("Depot,Par", "Par"))
   with_tool(() => {
     expect run_command("{command} --at {list}", five_stops) == refused(5, "unknown stop: {first}")

@@ -1,10 +1,12 @@
-// Selects stops by name (R14), and changes a gain at just those stops.
+// Selects stops by name (R14), and changes a gain at just those stops (R15).
 import ./bus_line { Gain, Line, Stop, StopName }
 
 pub type Direction = forward | backward
 
 // The value of `--at`, in the order that it was written.
 pub type StopList = List<StopName> where not it.is_empty() and Set.of(it).size == it.size
+
+pub data Plan { direction: Direction, gain: Gain, at: StopList? }
 
 pub data UnknownStop { name: Text }
 
@@ -67,4 +69,28 @@ pub fn with_gain(line: Line, direction: Direction, gain: Gain, positions: [Size]
   }
 
   Line { buses: line.buses, stops }
+}
+
+// Returns the line as it would be with the plan written into its file.
+pub fn apply(plan: Plan?, line: Line) -> Line {
+  claim if plan is none { succeeds and result == line }
+
+  // R15 and P8, by the stops' names.
+  claim if plan is some(given) and succeeds {
+    result.buses == line.buses
+      and result.stops.size == line.stops.size
+      and every index, stop in line.stops {
+        result.stops[index]
+          == if not is_selected(stop, given.at) {
+            stop
+          } else if given.direction == :forward {
+            Stop { ..stop, forward: given.gain }
+          } else {
+            Stop { ..stop, backward: given.gain }
+          }
+      }
+  }
+
+  Plan { direction, gain, at } = plan else return line
+  with_gain(line, direction, gain, select(line, at))
 }

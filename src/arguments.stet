@@ -3,26 +3,29 @@
 import ./bus_line { Gain, StopName }
 import ./checking { Check, ModeCount }
 import ./numbers { parse_integer, parse_millionths, parse_thousandths }
+import ./placing { Place, StopLimit }
 import ./plans { Direction, Plan, StopList }
 import ./sweeping { Step, Sweep }
 import ./tracing { Delay, LapCount, Trace }
 import ./verdicts { Tolerance }
 
-pub type Command = check(Check, Plan?) | sweep(Sweep) | trace(Trace, Plan?)
+pub type Command = check(Check, Plan?) | sweep(Sweep) | trace(Trace, Plan?) | place(Place)
 
 pub data Usage { reason: Text }
 
+const command_names = "check, sweep, trace or place"
 const default_tolerance = 1000
 const default_top = 3
 
 // Takes all the arguments. FILE is the second, which is left for the caller to open.
 pub fn parse(words: [Text]) -> Command {
-  name = words.first() else fail Usage { reason: "expected a command: check, sweep or trace" }
+  name = words.first() else fail Usage { reason: "expected a command: {command_names}" }
   match name {
     "check" => parse_check(words)
     "sweep" => parse_sweep(words)
     "trace" => parse_trace(words)
-    else => fail Usage { reason: "unknown command {name}: expected check, sweep or trace" }
+    "place" => parse_place(words)
+    else => fail Usage { reason: "unknown command {name}: expected {command_names}" }
   }
 }
 
@@ -58,6 +61,17 @@ fn parse_trace(words: [Text]) -> Command {
     text => LapCount.of(try parse_integer(text)),
   )
   :trace(Trace { delay, laps }, options.optional_plan())
+}
+
+fn parse_place(words: [Text]) -> Command {
+  options = Options(words, ["--gain", "--value", "--max", "--at", "--tol"])
+  Plan { direction, gain, at } = options.plan()
+  limit = options.required(
+    "--max",
+    "an integer from 1 to 20",
+    text => StopLimit.of(try parse_integer(text)),
+  )
+  :place(Place { direction, gain, limit, at, tolerance: options.tolerance() })
 }
 
 type Options { values: Map<Text, Text> }

@@ -30,6 +30,12 @@ test "trace accepts both ends of each option's range" {
   expect parsed("trace f --delay {delay_text} --laps {laps}") == :trace(Trace { delay, laps }, none)
 }
 
+test "place accepts both ends of --max's range, and T has its usual default" {
+  limit = each(1, 20)
+  expect parsed("place f --gain forward --value 1 --max {limit}")
+    == :place(Place { direction: :forward, gain: 1000, limit, at: none, tolerance: 1000 })
+}
+
 test "a plan accepts both ends of --value's range" {
   (text, gain) = each(("0", 0), ("1.000", 1000))
   expect parsed("check f --value {text} --gain backward")
@@ -80,6 +86,11 @@ fn written(command: Command) -> (Text, List<Text>) {
       "trace",
       ["--delay {thousandths_text(traced.delay)}", "--laps {traced.laps}"] + written_plan(plan),
     )
+    :place(place) => (
+      "place",
+      ["--max {place.limit}", "--tol {millionths_text(place.tolerance)}"]
+        + written_plan(Plan { direction: place.direction, gain: place.gain, at: place.at }),
+    )
   }
 }
 
@@ -98,6 +109,7 @@ test "a command that has all of its options accepts no other" (command: Command)
   (name, options) = written(command)
   for option in [
     "tol 0", "top 1", "gain forward", "from 0", "to 1", "step 1", "delay 0", "laps 1", "value 0",
+    "max 1",
   ] {
     expect parsed("{name} f {options.join(" ")} --{option}") fails Usage { .. }
   }

@@ -39,6 +39,7 @@ fn answer() -> Text {
     :check(check, plan) => check.report(plans.apply(plan, line), headway)
     :sweep(sweep) => sweep.report(line)
     :trace(traced, plan) => traced.report(plans.apply(plan, line), headway)
+    :place(place) => place.report(line)
   }
 }
 

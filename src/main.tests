@@ -248,6 +248,60 @@ test "plans: bad options" with scenarios {
   with_tool(() => expect_usage_failure("{command} {options}"))
 }
 
+test "place: the given examples" with scenarios {
+  with_tool(() => {
+    scenarios.write_file("five.txt", five_stops)
+    expect run_command("place five.txt --gain forward --value 0.12 --max 5 --tol 0.03") == printed([
+      "start radius 1.801800 unstable",
+      "add School radius 1.369368 unstable",
+      "add Depot radius 1.079904 unstable",
+      "add Market radius 0.986419 undecided",
+      "add Park radius 0.929679 stable",
+      "stops 4 Depot,Market,School,Park",
+      "ended stable",
+    ])
+
+    alike = "buses 2\n" + ["A", "B", "C", "D"].map(name => "stop {name} 200 10 2 3 0 0\n").join("")
+    expect run_command("place - --max 2 --at D,C,B --value 0.15 --gain forward", alike) == printed([
+      "start radius 2.073600 unstable",
+      "add B radius 1.555200 unstable",
+      "add C radius 1.166400 unstable",
+      "stops 2 B,C",
+      "ended limit",
+    ])
+
+    held = "buses 2\nstop A 300 10 1 3 0.11 0\nstop B 300 10 5 3 0 0\nstop C 300 10 2 3 0.1 0\n"
+    expect run_command("place - --gain forward --value 0.1 --max 20", held) == printed([
+      "start radius 1.320000 unstable",
+      "add B radius 1.144000 unstable",
+      "stops 1 B",
+      "ended stalled",
+    ])
+
+    stable = "buses 4\nstop A 1100 70 2 3 0.6 0\n"
+    expect run_command("place - --gain backward --value 0.3 --max 1", stable)
+      == printed(["start radius 0.707107 stable", "stops 0", "ended stable"])
+    expect run_command("place - --gain backward --value 0.3 --max 1 --at B", stable)
+      == refused(5, "unknown stop: B")
+  })
+}
+
+test "place: bad options" with scenarios {
+  options = each(
+    "--max 1",
+    "--value 0.1 --max 1",
+    "--gain forward --max 1",
+    "--gain forward --value 0.1",
+    "--gain forward --value 1.001 --max 1",
+    "--gain forward --value 0.1 --max 0",
+    "--gain forward --value 0.1 --max 21",
+    "--gain forward --value 0.1 --max 1.0",
+    "--gain forward --value 0.1 --max 1 --at A,,B",
+    "--gain forward --value 0.1 --max 1 --tol 0.6",
+  )
+  with_tool(() => expect_usage_failure("place absent {options}"))
+}
+
 test "a bad command line is reported before the file is read" with scenarios {
   with_tool(() => {
     for words in [
@@ -287,6 +341,7 @@ test "each fault of a file has its message and exit code" with scenarios {
     ("sweep", "--gain forward --from 0 --to 1 --step 1 --at Zoo"),
     ("trace", "--delay 36000 --laps 1"),
     ("trace", "--delay 36000 --laps 1 --gain forward --value 1 --at Zoo"),
+    ("place", "--gain forward --value 1 --max 1 --at Zoo"),
   )
   with_tool(() => {
     expect run_command("{name} absent.txt {options}") == refused(3, "cannot read: absent.txt")
@@ -309,6 +364,7 @@ test "the first name in the list that the file lacks is reported" with scenarios
     "check - --gain forward --value 0.3",
     "sweep - --gain forward --from 0 --to 1 --step 1",
     "trace - --delay 9000 --laps 2 --gain forward --value 0.3",  // The delay is too large as well.
+    "place - --gain forward --value 0.3 --max 1",
   )
   (list, first) = each(("Park,market,Zoo", "market"), ("Zoo,Art", "Zoo"), ("Depot,Par", "Par"))
   with_tool(() => {

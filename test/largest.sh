@@ -28,6 +28,27 @@ expect_line_count 1003
 expect_line 'gain 1.000 radius 3.636029e+238 unstable'
 expect_line 'best 0.000'
 
+# Of the stops that tie, place takes the earliest, and each turns a factor of -3 into -2.
+"$PROGRAM" place wild --gain forward --value 0.5 --max 20 > out
+expect_line_count 23
+expect_line 'add S20 radius 1.093458e+235 unstable'
+expect_line "stops 20 $(seq -s , -f 'S%g' 20)"
+expect_line 'ended limit'
+
+# The longest list, which names every stop in reverse with 64 characters, is the same as no list.
+awk '$1 == "stop" { $2 = sprintf("%064d", NR - 1) } { print }' wild > named
+longest_list=$(seq -s , -f '%064g' 500 -1 1)
+for command in \
+  'check named --gain backward --value 0.001 --top 100' \
+  'sweep named --gain forward --from 0 --to 1 --step 0.001' \
+  'trace named --gain forward --value 0 --delay 60 --laps 1000' \
+  'place named --gain forward --value 0.5 --max 20'
+do
+  "$PROGRAM" $command > expected
+  "$PROGRAM" $command --at "$longest_list" > out
+  cmp expected out
+done
+
 # P6 at its limit, where H is 36000 seconds.
 largest_line '14382 0 0.01 3 0.001 0.001' '14382 0 0.01 3 0.001 0.001' > calm
 "$PROGRAM" trace calm --delay 35999.999 --laps 1000 > out

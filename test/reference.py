@@ -1,5 +1,5 @@
 #!/usr/bin/env python3
-"""Compares $PROGRAM's three commands with a 60-digit model of SPEC.md, on seeded random lines."""
+"""Compares $PROGRAM's commands with a 60-digit model of SPEC.md, on seeded random lines."""
 import functools
 import os
 import random
@@ -48,10 +48,20 @@ class Line:
         arguments = [os.environ["PROGRAM"], command, "-", *map(str, options)]
         return subprocess.check_output(arguments, input=self.text, text=True).splitlines()
 
-    def feedback_with(self, direction, gain):
-        if direction == "forward":
-            return [(load - gain, b) for load, (_, b) in zip(self.loads, self.feedback)]
-        return [(a, gain) for a, _ in self.feedback]
+    def feedback_with(self, direction, gain, stops):
+        feedback = list(self.feedback)
+        for stop in stops:
+            a, b = feedback[stop]
+            feedback[stop] = (self.loads[stop] - gain, b) if direction == "forward" else (a, gain)
+        return feedback
+
+    def draw_list(self):
+        """Returns a few stops in file order, and the --at that lists them in any order."""
+        stops = rng.sample(range(len(self.loads)), rng.randint(1, min(6, len(self.loads))))
+        return sorted(stops), ["--at", ",".join(f"S{stop}" for stop in stops)]
+
+    def all_stops(self):
+        return range(len(self.loads)), []
 
     def mode(self, k, feedback):
         """Returns X, Y and Z, and R13's bound on their error."""
@@ -63,11 +73,18 @@ class Line:
             bound *= max(1, (re * re + im * im).sqrt())
         return (x, y, (x * x + y * y).sqrt()), bound
 
+    def radius(self, feedback):
+        """Returns R, and R13's bound on its error."""
+        modes = [self.mode(k, feedback) for k in range(1, self.buses // 2 + 1)]
+        return max(modulus for (_, _, modulus), _ in modes), max(bound for _, bound in modes)
+
+
+def half_unit(text):
+    return Decimal("0.5").scaleb(Decimal(text).as_tuple().exponent)
+
 
 def assert_rounds_to(value, error, text):
-    printed = Decimal(text)
-    half_unit = Decimal("0.5").scaleb(printed.as_tuple().exponent)
-    assert abs(printed - value) <= half_unit + error, (text, value)
+    assert abs(Decimal(text) - value) <= half_unit(text) + error, (text, value)
 
 
 def draw_tolerance():
@@ -80,14 +97,14 @@ def model_verdict(radius, tolerance):
     return "stable" if radius < 1 else "unstable"
 
 
-def compare_check(line):
+def compare_check(line, plan, feedback):
     tolerance = draw_tolerance()
-    headway, *modes, radius, verdict = line.run("check", "--top", 100, "--tol", tolerance)
+    headway, *modes, radius, verdict = line.run("check", "--top", 100, "--tol", tolerance, *plan)
     assert headway == f"headway {line.headway}"
     ranks = []
     for mode in modes:
         k, *figures = mode.split()[1::2]
-        values, bound = line.mode(int(k), line.feedback)
+        values, bound = line.mode(int(k), feedback)
         for value, figure in zip(values, figures):
             assert_rounds_to(value, bound, figure)
         ranks.append((-Decimal(figures[2]), int(k)))
@@ -97,16 +114,16 @@ def compare_check(line):
     assert verdict == f"verdict {model_verdict(-ranks[0][0], tolerance)}"
 
     top = rng.randint(1, 5)
-    shorter = line.run("check", "--top", top, "--tol", tolerance)
+    shorter = line.run("check", "--top", top, "--tol", tolerance, *plan)
     assert shorter == [headway, *modes[:top], radius, verdict]
 
 
-def compare_sweep(line):
+def compare_sweep(line, stops, at):
     direction, tolerance = rng.choice(["forward", "backward"]), draw_tolerance()
     step = draw(1, rng.choice([5, 50, 1000]))
     start = draw(0, rng.choice([0, 100, 1000]))
     end = min(start + rng.randint(0, 30) * step + draw(0, 1), Decimal(1))
-    options = ["--gain", direction, "--from", start, "--to", end, "--step", step]
+    options = ["--gain", direction, "--from", start, "--to", end, "--step", step, *at]
     *printed, first_stable, best = line.run("sweep", *options, "--tol", tolerance)
 
     gains = [gain for gain in (start + count * step for count in range(1001)) if gain <= end]
@@ -114,10 +131,7 @@ def compare_sweep(line):
     trials = []
     for gain, text in zip(gains, printed):
         figure = text.split()[3]
-        feedback = line.feedback_with(direction, gain)
-        modes = [line.mode(k, feedback) for k in range(1, line.buses // 2 + 1)]
-        radius = max(modulus for (_, _, modulus), _ in modes)
-        assert_rounds_to(radius, max(bound for _, bound in modes), figure)
+        assert_rounds_to(*line.radius(line.feedback_with(direction, gain, stops)), figure)
         verdict = model_verdict(Decimal(figure), tolerance)
         assert text == f"gain {gain} radius {figure} {verdict}"
         trials.append((Decimal(figure), gain, verdict))
@@ -127,13 +141,54 @@ def compare_sweep(line):
     assert best == f"best {min(trials)[1]}"
 
 
-def model_trace(line, delay, laps):
+def compare_place(line, candidates, at):
+    direction, tolerance = rng.choice(["forward", "backward"]), draw_tolerance()
+    gain, limit = draw(0, rng.choice([100, 1000])), rng.choice([1, 2, 3, 20])
+    options = ["--gain", direction, "--value", gain, "--max", limit, "--tol", tolerance, *at]
+    start, *additions, stops, ended = line.run("place", *options)
+
+    def radius_with(chosen):
+        return line.radius(line.feedback_with(direction, gain, chosen))
+
+    def read_radius(text, label, chosen):
+        figure = text.split()[-2]
+        verdict = model_verdict(Decimal(figure), tolerance)
+        assert text == f"{label} radius {figure} {verdict}"
+        assert_rounds_to(*radius_with(chosen), figure)
+        return figure, verdict
+
+    def assert_none_beats(figure, chosen, earlier_than):
+        """No candidate may round below the figure, and no earlier one may round to it."""
+        for stop in set(candidates) - set(chosen):
+            radius, error = radius_with([*chosen, stop])
+            margin = half_unit(figure) if stop < earlier_than else -half_unit(figure)
+            assert radius + error >= Decimal(figure) + margin, (stop, figure)
+
+    chosen = []
+    present, verdict = read_radius(start, "start", chosen)
+    for text in additions:
+        stop = int(text.split()[1][1:])
+        assert verdict != "stable" and len(chosen) < limit
+        assert stop in candidates and stop not in chosen
+        figure, verdict = read_radius(text, f"add S{stop}", [*chosen, stop])
+        assert Decimal(figure) < Decimal(present)
+        assert_none_beats(figure, chosen, earlier_than=stop)
+        chosen, present = [*chosen, stop], figure
+
+    assert stops == f"stops {len(chosen)} {','.join(f'S{stop}' for stop in sorted(chosen))}".strip()
+    ending = "stable" if verdict == "stable" else "limit" if len(chosen) == limit else "stalled"
+    assert ended == f"ended {ending}"
+    if ending == "stalled":
+        assert_none_beats(present, chosen, earlier_than=0)
+
+
+def model_trace(line, feedback, delay, laps):
     """Returns the headways of each lap line, and the closing line."""
     n = line.buses
     h = [line.headway + delay, line.headway - delay] + [line.headway] * (n - 2)
     rows = [h]
     for lap in range(1, laps + 1):
-        for stop, (a, b) in enumerate(line.feedback):
+        for stop, (a, b) in enumerate(feedback):
             h = [h[i] + a * (h[i] - h[i - 1]) + b * (h[(i + 1) % n] - h[i]) for i in range(n)]
             for bus in range(n):
                 if h[bus] < MILLISECOND / 2:
@@ -142,10 +197,10 @@ def model_trace(line, delay, laps):
     return rows, f"spaced laps {laps}"
 
 
-def compare_trace(line):
+def compare_trace(line, plan, feedback):
     delay, laps = draw(0, int(line.headway * 1000) - 1), rng.randint(1, 20)
-    *printed, closing = line.run("trace", "--delay", delay, "--laps", laps)
-    rows, expected_closing = model_trace(line, delay, laps)
+    *printed, closing = line.run("trace", "--delay", delay, "--laps", laps, *plan)
+    rows, expected_closing = model_trace(line, feedback, delay, laps)
     assert closing == expected_closing and len(printed) == len(rows)
     for row, text in zip(rows, printed):
         fields = text.split()[2:]
@@ -154,12 +209,28 @@ def compare_trace(line):
             assert_rounds_to(value, Decimal("1e-8"), field)
 
 
-for _ in range(300):
+def compare_as_written(line):
+    compare_check(line, [], line.feedback)
+    compare_sweep(line, *line.all_stops())
+    compare_trace(line, [], line.feedback)
+
+
+def compare_with_plans(line):
+    stops, at = rng.choice([line.all_stops(), line.draw_list()])
+    direction, gain = rng.choice(["forward", "backward"]), draw(0, rng.choice([100, 1000]))
+    plan = ["--gain", direction, "--value", gain, *at]
+    compare_check(line, plan, line.feedback_with(direction, gain, stops))
+    compare_trace(line, plan, line.feedback_with(direction, gain, stops))
+    compare_sweep(line, *line.draw_list())
+
+    # The model is too slow to try every stop of a long line.
+    compare_place(line, *((stops, at) if len(stops) <= 6 else line.draw_list()))
+
+
+for compare in [compare_as_written] * 300 + [compare_with_plans] * 300:
     line = Line()
     try:
-        compare_check(line)
-        compare_sweep(line)
-        compare_trace(line)
+        compare(line)
     except Exception:
         print(line.text)
         raise

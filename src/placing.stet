@@ -23,10 +23,63 @@ data Placement { chosen: List<Size>, radii: List<Figure>, ending: Ending }
 data Trial { position: Size, radius: Figure }
 
 pub fn Place.report(self, line: Line) -> Text {
+  claim succeeds == plans.has_listed_stops(line, @at)
+
+  // What's described is the search over just the selected stops.
+  claim if plans.select(line, @at) returns selected and @search(line, selected) returns found {
+    succeeds and result == @describe(line, found)
+  }
+
   @describe(line, @search(line, plans.select(line, @at)))
 }
 
+spec fn is_preferred(stop: Int, radius: Figure, other: Int, other_radius: Figure) -> Bool {
+  radius < other_radius or (radius == other_radius and stop <= other)
+}
+
 fn Place.search(self, line: Line, candidates: [Size]) -> Placement {
+  // P9: no stop is chosen twice or from outside the list, and no more than M are.
+  claim result.chosen.size <= @limit and result.chosen.all_distinct(position => position)
+  claim every position in result.chosen { candidates.has(position) }
+
+  // P8: each radius is that of the line with the stops so far written in.
+  claim result.radii.size == result.chosen.size + 1 and result.radii[0] == modes.radius(line)
+  claim every n in 1..=result.chosen.size {
+    result.radii[n] == modes.radius(with_gain(line, @direction, @gain, result.chosen[..n]))
+  }
+
+  // P9: each stop lowers the radius. No other would have lowered it more, and no earlier one as
+  // much.
+  claim every n in 0..result.chosen.size { result.radii[n + 1] < result.radii[n] }
+  claim every n, added in result.chosen {
+    every other in candidates {
+      result.chosen[..n].has(other)
+        or is_preferred(
+          added,
+          result.radii[n + 1],
+          other,
+          @radius_with(line, result.chosen[..n], other),
+        )
+    }
+  }
+
+  // P10, and the order of R16's steps. No stop is added to a line that's stable already.
+  claim every n, radius in result.radii {
+    (verdicts.of_figure(radius, @tolerance) == :stable)
+      == (n == result.chosen.size and result.ending == :stable)
+  }
+
+  claim result.ending == :stable or (result.ending == :limit) == (result.chosen.size == @limit)
+  claim if result.ending == :stalled {
+    every other in candidates {
+      result.chosen.has(other)
+        or @radius_with(line, result.chosen, other) >= result.radii[result.chosen.size]
+    }
+  }
+
+  // Whatever the gain, following the advice never leaves the line worse than it was.
+  claim every radius in result.radii { radius <= result.radii[0] }
+
   var chosen = List<Size>(), radii: List<Figure> = [modes.radius(line)]
   loop {
     present = radii[chosen.size]
@@ -46,6 +99,17 @@ fn Place.search(self, line: Line, candidates: [Size]) -> Placement {
 
 // Returns none if every candidate is chosen already.
 fn Place.best_trial(self, line: Line, candidates: [Size], chosen: [Size]) -> Trial? {
+  claim (result is none) == candidates.all(position => chosen.has(position))
+  claim if result is some(best) {
+    candidates.has(best.position)
+      and not chosen.has(best.position)
+      and best.radius == @radius_with(line, chosen, best.position)
+      and every other in candidates {
+        chosen.has(other)
+          or is_preferred(best.position, best.radius, other, @radius_with(line, chosen, other))
+      }
+  }
+
   candidates
     .filter(position => not chosen.has(position))
     .map(position => Trial { position, radius: @radius_with(line, chosen, position) })
@@ -55,6 +119,9 @@ fn Place.best_trial(self, line: Line, candidates: [Size], chosen: [Size]) -> Tri
 // This works out the whole lap again. Swapping one factor of a kept product would be faster, but it
 // would round differently from `check`, and can't undo a factor of zero.
 fn Place.radius_with(self, line: Line, chosen: [Size], added: Size) -> Figure {
+  // The search's claims rely on this function, so it's pinned down here.
+  claim result == modes.radius(with_gain(line, @direction, @gain, chosen + [added]))
+
   modes.radius(with_gain(line, @direction, @gain, chosen + [added]))
 }
 

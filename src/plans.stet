@@ -12,7 +12,11 @@ pub data UnknownStop { name: Text }
 
 spec fn has_stop(line: Line, name: Str) -> Bool { line.stops.any(stop => stop.name == name) }
 
-pub spec fn is_selected(stop: Stop, at: StopList?) -> Bool {
+pub spec fn has_listed_stops(line: Line, at: StopList?) -> Bool {
+  if at is some(names) { names.all(name => has_stop(line, name)) } else { true }
+}
+
+spec fn is_selected(stop: Stop, at: StopList?) -> Bool {
   if at is some(names) { names.has(stop.name) } else { true }
 }
 
@@ -74,6 +78,7 @@ pub fn with_gain(line: Line, direction: Direction, gain: Gain, positions: [Size]
 // Returns the line as it would be with the plan written into its file.
 pub fn apply(plan: Plan?, line: Line) -> Line {
   claim if plan is none { succeeds and result == line }
+  claim if plan is some(given) { succeeds == has_listed_stops(line, given.at) }
 
   // R15 and P8, by the stops' names.
   claim if plan is some(given) and succeeds {

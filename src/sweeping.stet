@@ -21,6 +21,8 @@ pub data Sweep {
 data Trial { gain: Gain, radius: Figure, verdict: Verdict }
 
 pub fn Sweep.report(self, line: Line) -> Text {
+  claim succeeds == plans.has_listed_stops(line, @at)
+
   // Every trial is printed, and the closing lines are chosen from those same trials.
   claim if plans.select(line, @at) returns selected and @trials(line, selected) returns tried {
     succeeds and result == gain_lines(tried) + closing_lines(first_stable(tried), best(tried).gain)

@@ -3,12 +3,17 @@
 Tells a bus planner whether a small delay on a circular line dies away, or grows until buses bunch.
 SPEC.md gives the model, the file format and the exit codes, and NOTES.md settles what it leaves open.
 
-    check FILE [--tol T] [--top K]
-    sweep FILE --gain forward|backward --from A --to B --step C [--tol T]
-    trace FILE --delay D --laps L
+    check FILE [--tol T] [--top K] [PLAN]
+    sweep FILE --gain forward|backward --from A --to B --step C [--at LIST] [--tol T]
+    trace FILE --delay D --laps L [PLAN]
+    place FILE --gain forward|backward --value G --max M [--at LIST] [--tol T]
 
 `check` prints the dominant modes of one lap and a verdict. `sweep` looks for a holding gain that
-makes the line stable. `trace` follows one late bus, lap by lap. FILE may be `-` for standard input.
+makes the line stable. `trace` follows one late bus, lap by lap. `place` chooses up to M stops to hold
+buses at. FILE may be `-` for standard input.
+
+LIST is stop names joined by commas, and without it a command uses all stops. PLAN is
+`--gain forward|backward --value G [--at LIST]`, and gives the answer for a file with that written in.
 
 ## Running it
 
@@ -20,6 +25,51 @@ makes the line stable. `trace` follows one late bus, lap by lap. FILE may be `-`
 
 This line is unstable, with a radius of 1.400000. The first of those gains to make it stable is
 0.300. With no holding, the delay bunches bus 2 in lap 4.
+
+## Choosing and trying control stops
+
+This line is unstable. As it stands, a bus that's 60 seconds late causes bunching in lap 4.
+
+    $ cat tmp/five.txt
+    buses 6
+    stop Depot 300 30 0.5 3 0 0
+    stop Market 240 20 3 3 0 0
+    stop School 280 20 1 3 0 0.05
+    stop Station 320 40 4 3 0.1 0
+    stop Park 260 20 1.5 2 0 0
+
+First choose the stops, with a guess at the gain:
+
+    $ tmp/main place tmp/five.txt --gain forward --value 0.2 --max 3
+    start radius 1.801800 unstable
+    add School radius 1.118742 unstable
+    add Market radius 0.965925 stable
+    stops 2 Market,School
+    ended stable
+
+Then tune the gain at those stops:
+
+    $ tmp/main sweep tmp/five.txt --gain forward --from 0.1 --to 0.7 --step 0.2 --at Market,School
+    gain 0.100 radius 1.219680 unstable
+    gain 0.300 radius 0.886958 stable
+    gain 0.500 radius 0.794817 stable
+    gain 0.700 radius 0.790187 stable
+    first-stable 0.300
+    best 0.700
+
+A gain of 0.5 does nearly as well as the best, with less holding. Follow the late bus under that plan:
+
+    $ tmp/main trace tmp/five.txt --delay 60 --laps 3 --gain forward --value 0.5 --at Market,School
+    lap 0 336.923 216.923 276.923 276.923 276.923 276.923
+    lap 1 298.568 282.232 253.626 269.389 278.575 279.148
+    lap 2 287.182 288.870 272.018 262.582 271.569 279.317
+    lap 3 282.482 286.866 281.190 269.522 267.097 274.381
+    spaced laps 3
+
+`place` chooses one stop at a time, and that doesn't always find the best set. On this line, with
+`--gain backward --value 0.85 --max 2`, it reaches a radius of 1.104639 with Depot and Station, where
+Depot and Park would give 1.079971. So ending with `limit` or `stalled` doesn't show that no set of
+stops would make a line stable.
 
 ## Where a trace can be wrong
 
@@ -38,8 +88,8 @@ From about 10^16 times, the closing line can be wrong either way. In these examp
 Each proof covers the calls that return. Only working out the headway is proved never to panic.
 Elsewhere, overflow, indexes and the ranges of the spec's limits are checked at run time, where the
 compiler doesn't prove them safe. The proofs start from the line and the options as they were read.
-Reading those, handing them and H to each command, writing numbers as text, and printing each
-failure's message with its exit code are only tested.
+Reading those, handing them, the planned line and H to each command, writing numbers as text, and
+printing each failure's message with its exit code are only tested.
 
 - **The steady state** (P1, R1 to R3; src/steady.stet, src/main.stet). A line gets a headway exactly
   when no stop is saturated and the line isn't overloaded, and no command answers for any other.
@@ -52,11 +102,23 @@ failure's message with its exit code are only tested.
   left out outranks one that's given. `check` ends with the largest of their modulus figures as the
   radius, and with the verdict on it. Working out each mode's eigenvalue and figure, and printing the
   `mode` lines, is only tested.
-- **A sweep** (P4, P7, R9, R10; src/sweeping.stet). It tries exactly the gains of R9, each at every
-  stop and with the other gain unchanged. Each gets the radius and verdict that `check` gives that
-  line. Of all those gains, the first stable one is the least that's stable, and there's none exactly
-  when no gain is. The best has the least radius, and is the smallest that does. Writing the gains
-  and their results as text is only tested.
+- **Lists and plans** (P8, R14, R15; src/plans.stet). A list selects just the stops that it names,
+  whatever its order, and without one all are selected. It's refused exactly when the line lacks one
+  of its names, and the first such name is found. A plan sets the chosen gain at the selected stops,
+  and changes nothing else. That `check` and `trace` then print what they would for an edited file
+  is only tested.
+- **A sweep** (P4, P7, R9, R10; src/sweeping.stet). It tries exactly the gains of R9, each at the
+  selected stops and with all other gains unchanged. Each gets the radius and verdict that `check`
+  gives that line. Of all those gains, the first stable one is the least that's stable, and there's
+  none exactly when no gain is. The best has the least radius, and is the smallest that does. Writing
+  the gains and their results as text is only tested.
+- **Choosing stops** (P9, P10, R16; src/placing.stet). Each radius is the one that `check` gives the
+  line with the stops so far written in. Each added stop lowers it, no remaining candidate would have
+  lowered it more, and a tie goes to the earlier stop. No stop is chosen twice or from outside the
+  list, and no more than M are. The search stops at the first stable radius, and ends with `stable`
+  exactly then. Otherwise it ends with `limit` if M stops are chosen, and with `stalled` only if no
+  remaining candidate lowers the radius. Writing the lines, with their names and verdicts and the
+  order of the `stops` line, is only tested.
 - **A trace** (R4, R11; src/feedback.stet, src/tracing.stet). Given a stop's a and b, passing it
   changes every headway from the old values by R4's formula, in binary64. A trace is refused exactly
   when D ≥ H. Working out a and b, the starting headways, running the laps, rounding and finding the
@@ -73,9 +135,12 @@ failure's message with its exit code are only tested.
   cutoff for a zero factor is tested from both sides, with the least factors that a line can have.
 - A sweep's printed lines, on generated lines and the longest sweep: each `gain` line against `check`
   (P7), and the closing lines against the `gain` lines.
-- The output of all three commands, against a 60-digit model in test/reference.py, on lines of up to
-  40 buses and 60 stops.
+- `check` and `trace` with a plan, against the same commands on an edited file (P8). `place`, against
+  choosing by hand with `check`. Both are on generated lines.
+- The output of all four commands, with and without lists and plans, against a 60-digit model in
+  test/reference.py, on lines of up to 40 buses and 60 stops. There `place` has up to six candidates.
 - Reading the file, against a plain reader, on every one-byte edit of a sample and on generated edits.
 - The options, with both ends of every range, and each failure's message and their order.
 - The largest inputs, in test/largest.sh. Measured by hand, the largest sweep or trace takes under a
-  second, and memory doesn't grow with the size of the file.
+  second, the largest `place` takes two to three seconds, and memory doesn't grow with the size of the
+  file.

@@ -286,6 +286,16 @@ test "place: the given examples" with scenarios {
   })
 }
 
+test "README.md's line, on which one stop at a time misses the best pair" with scenarios {
+  plan = "--gain backward --value 0.85"
+  with_tool(() => {
+    expect run_command("place - {plan} --max 2", five_stops).stdout
+      .ends_with("radius 1.104639 unstable\nstops 2 Depot,Station\nended limit\n")
+    expect run_command("check - {plan} --at Depot,Park", five_stops).stdout
+      .contains("\nradius 1.079971\n")
+  })
+}
+
 test "place: bad options" with scenarios {
   options = each(
     "--max 1",

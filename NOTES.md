@@ -5,7 +5,7 @@ None.
 
 ## Rules that must always hold
 1. A line with no steady state never gets an answer, and a line that has one is never called
-   saturated or overloaded.
+   saturated or overloaded. The line is the one at the demand that I ask about.
 2. A line is never called stable or unstable when its radius is within my tolerance of 1, and never
    gets the opposite verdict.
 3. No mode that's left out is worse than one that I'm shown, so the radius is the worst mode's.
@@ -20,6 +20,8 @@ None.
    more. It never chooses a stop twice, a stop outside my list, or more than M.
 10. `place` ends with `stable` exactly when its last verdict is stable, and with `stalled` only when
     no remaining candidate lowers the radius.
+11. Demand changes only the passenger rates, and changes them at every stop, whatever `--at` lists.
+12. Without `--demand`, or with `--demand 100`, every answer is that for the rates in the file.
 
 ## Other rules
 - FILE is the second argument even if it looks like an option, so `check --tol` reads a file of that

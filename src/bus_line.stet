@@ -2,6 +2,7 @@
 
 pub const max_stops = 500
 pub const max_name_size = 64
+pub const max_written_rate = 1_000_000
 
 // The load units that make β = 1.
 pub const full_load = 60_000_000
@@ -10,9 +11,12 @@ pub type BusCount = Int where 2 <= it <= 200
 pub type StopName = Text where 1 <= it.size <= max_name_size and has_only_name_characters(it)
 pub type RunTime = Int where 1 <= it <= 36_000_000
 pub type FixedTime = Int where 0 <= it <= 36_000_000
-pub type ArrivalRate = Int where 0 <= it <= 1_000_000
 pub type BoardingTime = Int where 0 <= it <= 60_000
 pub type Gain = Int where 0 <= it <= 1000
+
+// RATE's limit applies only to the number in the file, which demand can multiply by ten (R17).
+pub type WrittenRate = Int where 0 <= it <= max_written_rate
+pub type ArrivalRate = Int where 0 <= it <= 10 * max_written_rate
 
 pub data Stop {
   name: StopName,

@@ -1,6 +1,6 @@
 // Reads a line file into a Line.
 import ./bus_line {
-  ArrivalRate, BoardingTime, BusCount, FixedTime, Gain, Line, RunTime, Stop, StopName, max_stops,
+  BoardingTime, BusCount, FixedTime, Gain, Line, RunTime, Stop, StopName, WrittenRate, max_stops,
 }
 import ./numbers { parse_integer, parse_thousandths }
 import ./records { Malformed, Record, Splitter }
@@ -55,7 +55,7 @@ fn parse_stop(fields: [List<u8>]) -> Stop? {
     name: try StopName.of(try name.utf8()),
     run: try RunTime.of(try parse_thousandths(run)),
     fixed: try FixedTime.of(try parse_thousandths(fixed)),
-    rate: try ArrivalRate.of(try parse_thousandths(rate)),
+    rate: try WrittenRate.of(try parse_thousandths(rate)),
     board: try BoardingTime.of(try parse_thousandths(board)),
     forward: try Gain.of(try parse_thousandths(forward)),
     backward: try Gain.of(try parse_thousandths(backward)),

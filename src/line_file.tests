@@ -1,4 +1,4 @@
-import ./samples { file_text, idle_stop }
+import ./samples { file_text, idle_stop, with_writable_rates }
 
 fn parse(file: [u8]) -> Line {
   var parser = Parser.new()
@@ -6,9 +6,15 @@ fn parse(file: [u8]) -> Line {
   parser.finish()
 }
 
-test "a line that's written reads back" (line: Line) {
+test "a line that's written reads back" (drawn: Line) {
+  line = with_writable_rates(drawn)
   stops = List.filled_by(line.stops.size, at => Stop { ..line.stops[at], name: "S{at}" })
   expect parse(file_text(line)) == Line { buses: line.buses, stops }
+}
+
+test "a file can't hold a rate that only demand can give" (line: Line) {
+  first = line.stops.find_where(stop => stop.rate > 1_000_000) else return
+  expect parse(file_text(line)) fails :line(number) and number == first + 2
 }
 
 test "each limit includes its ends" {

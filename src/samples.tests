@@ -19,6 +19,16 @@ pub fn file_text(line: Line) -> Text {
   text
 }
 
+// A generated line may have rates that only demand can give. This lowers those to fit in a file.
+pub fn with_writable_rates(line: Line) -> Line {
+  stops = line.stops.map(stop => Stop {
+    ..stop,
+    rate: if stop.rate > 1_000_000 { stop.rate / 10 } else { stop.rate },
+  })
+
+  Line { buses: line.buses, stops }
+}
+
 // Generated stops are nearly all saturated, so these are drawn with a load below 1.
 pub data BusyStop { rate: UnsaturatedRate, forward: Gain, backward: Gain }
 pub type UnsaturatedRate = Int where 0 <= it < 20_000

@@ -2,6 +2,7 @@
 // an option before FILE.
 import ./bus_line { Gain, StopName }
 import ./checking { Check, ModeCount }
+import ./demand { Demand }
 import ./numbers { parse_integer, parse_millionths, parse_thousandths }
 import ./placing { Place, StopLimit }
 import ./plans { Direction, Plan, StopList }
@@ -11,14 +12,17 @@ import ./verdicts { Tolerance }
 
 pub type Command = check(Check, Plan?) | sweep(Sweep) | trace(Trace, Plan?) | place(Place)
 
+pub data Request { command: Command, demand: Demand }
+
 pub data Usage { reason: Text }
 
 const command_names = "check, sweep, trace or place"
 const default_tolerance = 1000
 const default_top = 3
+const default_demand = 100
 
 // Takes all the arguments. FILE is the second, which is left for the caller to open.
-pub fn parse(words: [Text]) -> Command {
+pub fn parse(words: [Text]) -> Request {
   name = words.first() else fail Usage { reason: "expected a command: {command_names}" }
   match name {
     "check" => parse_check(words)
@@ -29,13 +33,14 @@ pub fn parse(words: [Text]) -> Command {
   }
 }
 
-fn parse_check(words: [Text]) -> Command {
-  options = Options(words, ["--tol", "--top", "--gain", "--value", "--at"])
-  :check(Check { tolerance: options.tolerance(), top: options.top() }, options.optional_plan())
+fn parse_check(words: [Text]) -> Request {
+  options = Options(words, ["--tol", "--top", "--gain", "--value", "--at", "--demand"])
+  check = Check { tolerance: options.tolerance(), top: options.top() }
+  Request { command: :check(check, options.optional_plan()), demand: options.demand() }
 }
 
-fn parse_sweep(words: [Text]) -> Command {
-  options = Options(words, ["--gain", "--from", "--to", "--step", "--at", "--tol"])
+fn parse_sweep(words: [Text]) -> Request {
+  options = Options(words, ["--gain", "--from", "--to", "--step", "--at", "--tol", "--demand"])
   direction = options.direction()
   from = options.gain("--from")
   to = options.gain("--to")
@@ -45,11 +50,12 @@ fn parse_sweep(words: [Text]) -> Command {
     "from 0.001 to 1, with at most three decimals",
     text => Step.of(try parse_thousandths(text)),
   )
-  :sweep(Sweep { direction, from, to, step, at: options.at(), tolerance: options.tolerance() })
+  sweep = Sweep { direction, from, to, step, at: options.at(), tolerance: options.tolerance() }
+  Request { command: :sweep(sweep), demand: options.demand() }
 }
 
-fn parse_trace(words: [Text]) -> Command {
-  options = Options(words, ["--delay", "--laps", "--gain", "--value", "--at"])
+fn parse_trace(words: [Text]) -> Request {
+  options = Options(words, ["--delay", "--laps", "--gain", "--value", "--at", "--demand"])
   delay = options.required(
     "--delay",
     "from 0 to 36000, with at most three decimals",
@@ -60,18 +66,20 @@ fn parse_trace(words: [Text]) -> Command {
     "an integer from 1 to 1000",
     text => LapCount.of(try parse_integer(text)),
   )
-  :trace(Trace { delay, laps }, options.optional_plan())
+  traced = Trace { delay, laps }
+  Request { command: :trace(traced, options.optional_plan()), demand: options.demand() }
 }
 
-fn parse_place(words: [Text]) -> Command {
-  options = Options(words, ["--gain", "--value", "--max", "--at", "--tol"])
+fn parse_place(words: [Text]) -> Request {
+  options = Options(words, ["--gain", "--value", "--max", "--at", "--tol", "--demand"])
   Plan { direction, gain, at } = options.plan()
   limit = options.required(
     "--max",
     "an integer from 1 to 20",
     text => StopLimit.of(try parse_integer(text)),
   )
-  :place(Place { direction, gain, limit, at, tolerance: options.tolerance() })
+  place = Place { direction, gain, limit, at, tolerance: options.tolerance() }
+  Request { command: :place(place), demand: options.demand() }
 }
 
 type Options { values: Map<Text, Text> }
@@ -139,4 +147,9 @@ fn Options.tolerance(self) -> Tolerance {
 fn Options.top(self) -> ModeCount {
   if not @values.has("--top") { return default_top }
   @required("--top", "an integer from 1 to 100", text => ModeCount.of(try parse_integer(text)))
+}
+
+fn Options.demand(self) -> Demand {
+  if not @values.has("--demand") { return default_demand }
+  @required("--demand", "an integer from 0 to 1000", text => Demand.of(try parse_integer(text)))
 }

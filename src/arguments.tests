@@ -1,7 +1,9 @@
 import random
 import ./numbers { millionths_text, thousandths_text }
 
-fn parsed(command_line: Str) -> Command { parse(command_line.words().map(word => "{word}")) }
+fn requested(command_line: Str) -> Request { parse(command_line.words().map(word => "{word}")) }
+
+fn parsed(command_line: Str) -> Command { requested(command_line).command }
 
 test "check accepts both ends of each option's range" {
   (tolerance_text, tolerance) = each(("0", 0), ("0.000001", 1), ("00.500000", 500_000))
@@ -42,6 +44,17 @@ test "a plan accepts both ends of --value's range" {
     == :check(Check { tolerance: 1000, top: 3 }, Plan { direction: :backward, gain, at: none })
 }
 
+test "every command accepts both ends of --demand's range, and P defaults to 100" {
+  command = each(
+    "check f",
+    "sweep f --gain forward --from 0 --to 1 --step 1",
+    "trace f --delay 1 --laps 1",
+    "place f --gain forward --value 1 --max 1",
+  )
+  (option, percent) = each(("--demand 0", 0), ("--demand 01000", 1000), ("", 100))
+  expect requested("{command} {option}") == Request { command: parsed(command), demand: percent }
+}
+
 test "a list keeps its order, and may hold any name that a file can" {
   longest = "x".repeat(64)
   expect parse_stop_list("b,B,--at,0,_,{longest}") is some(names)
@@ -66,7 +79,12 @@ fn written_plan(plan: Plan?) -> List<Text> {
 }
 
 // Returns the command's name and all of its options.
-fn written(command: Command) -> (Text, List<Text>) {
+fn written(request: Request) -> (Text, List<Text>) {
+  (name, options) = written_command(request.command)
+  (name, options + ["--demand {request.demand}"])
+}
+
+fn written_command(command: Command) -> (Text, List<Text>) {
   match command {
     :check(check, plan) => (
       "check",
@@ -95,21 +113,21 @@ fn written(command: Command) -> (Text, List<Text>) {
 }
 
 test "a command that's written reads back, with its options in any order" (
-  command: Command,
+  request: Request,
   seed: u64,
 ) {
-  (name, in_order) = written(command)
+  (name, in_order) = written(request)
   var options = copy in_order, rng = random.new(seed)
   rng.shuffle(edit options)
-  expect parsed("{name} f {options.join(" ")}") == command
+  expect requested("{name} f {options.join(" ")}") == request
 }
 
 // Each of these is given already, belongs to another command, or is half of a plan.
-test "a command that has all of its options accepts no other" (command: Command) {
-  (name, options) = written(command)
+test "a command that has all of its options accepts no other" (request: Request) {
+  (name, options) = written(request)
   for option in [
     "tol 0", "top 1", "gain forward", "from 0", "to 1", "step 1", "delay 0", "laps 1", "value 0",
-    "max 1",
+    "max 1", "demand 100",
   ] {
     expect parsed("{name} f {options.join(" ")} --{option}") fails Usage { .. }
   }

@@ -4,6 +4,7 @@ import io
 import system { Setting }
 import ./arguments { Usage }
 import ./bus_line { Line }
+import ./demand
 import ./line_file
 import ./plans { UnknownStop }
 import ./records { Malformed }
@@ -26,16 +27,20 @@ fn read_line_file(file: Setting) -> Line {
 
 // Returns the whole output, so that a failure can't follow part of an answer.
 fn answer() -> Text {
-  // Whatever the command, only a line that has a steady state gets an answer.
+  // Whatever the command, only a line that has a steady state at that demand gets an answer.
   claim if succeeds {
-    any read_line_file(_) returned read { steady.has_steady_state(read) }
+    any arguments.parse(_) returned asked {
+      any read_line_file(_) returned read {
+        steady.has_steady_state(demand.apply(asked.demand, read))
+      }
+    }
   }
 
   words = Env.args()
-  command = arguments.parse(words.map(word => "{word}"))
-  line = read_line_file(words[1])
+  request = arguments.parse(words.map(word => "{word}"))
+  line = demand.apply(request.demand, read_line_file(words[1]))
   headway = steady.headway(line)  // No gain affects this, so it holds for any plan too.
-  match command {
+  match request.command {
     :check(check, plan) => check.report(plans.apply(plan, line), headway)
     :sweep(sweep) => sweep.report(line)
     :trace(traced, plan) => traced.report(plans.apply(plan, line), headway)

@@ -49,6 +49,23 @@ do
   cmp expected out
 done
 
+# The highest rate at the highest demand gives the same load as ten times the boarding time.
+largest_line '60 0 1000 0.002 0.3 0.01' '60 0 1000 0.002 0.333 0.001' > average
+largest_line '60 0 1000 0.02 0.3 0.01' '60 0 1000 0.02 0.333 0.001' > peak
+for options in \
+  'check --top 100' \
+  'sweep --gain forward --from 0 --to 1 --step 0.001' \
+  'trace --delay 60 --laps 1000' \
+  'place --gain forward --value 0.34 --max 20'
+do
+  set -- $options
+  command=$1
+  shift
+  "$PROGRAM" "$command" peak "$@" > expected
+  "$PROGRAM" "$command" average "$@" --demand 1000 > out
+  cmp expected out
+done
+
 # P6 at its limit, where H is 36000 seconds.
 largest_line '14382 0 0.01 3 0.001 0.001' '14382 0 0.01 3 0.001 0.001' > calm
 "$PROGRAM" trace calm --delay 35999.999 --laps 1000 > out

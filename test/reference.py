@@ -27,17 +27,21 @@ def draw(low, high):
 
 
 class Line:
-    def __init__(self):
+    def __init__(self, demand=None):
+        percent = 100 if demand is None else demand
+        self.demand_option = [] if demand is None else ["--demand", demand]
         self.buses = rng.choice([2, 3, 4, 5, 6, 8, 13, 40])
         self.text = f"buses {self.buses}\n"
         self.feedback, self.loads = [], []
         count, top_gain = rng.choice([1, 2, 5, 60]), rng.choice([0, 100, 1000])
+        top_rate = 9999 // count * 100 // max(percent, 1)  # This leaves a steady state.
         time = load = 0
         for index in range(count):
             run, fixed = draw(1, 900_000), draw(0, 60_000)
-            rate, board = draw(0, 9999 // count), draw(0, 6000)
+            rate, board = draw(0, top_rate), draw(0, 6000)
             forward, backward = draw(0, top_gain), draw(0, top_gain)
             self.text += f"stop S{index} {run} {fixed} {rate} {board} {forward} {backward}\n"
+            rate = (rate * percent / 100).quantize(MILLISECOND, ROUND_HALF_UP)
             self.feedback.append((rate * board / 60 - forward, backward))
             self.loads.append(rate * board / 60)
             time += run + fixed
@@ -45,7 +49,7 @@ class Line:
         self.headway = (60 * time / (60 * self.buses - load)).quantize(MILLISECOND, ROUND_HALF_UP)
 
     def run(self, command, *options):
-        arguments = [os.environ["PROGRAM"], command, "-", *map(str, options)]
+        arguments = [os.environ["PROGRAM"], command, "-", *map(str, [*options, *self.demand_option])]
         return subprocess.check_output(arguments, input=self.text, text=True).splitlines()
 
     def feedback_with(self, direction, gain, stops):
@@ -227,10 +231,14 @@ def compare_with_plans(line):
     compare_place(line, *((stops, at) if len(stops) <= 6 else line.draw_list()))
 
 
-for compare in [compare_as_written] * 300 + [compare_with_plans] * 300:
-    line = Line()
+comparisons = [compare_as_written, compare_with_plans]
+demands = [0, 1, 50, 100, 150, 1000, *range(7, 1000, 15)]
+cases = [(compare, None) for compare in comparisons for _ in range(300)]
+cases += [(compare, demand) for compare in comparisons for demand in demands]
+for compare, demand in cases:
+    line = Line(demand)
     try:
         compare(line)
     except Exception:
-        print(line.text)
+        print(line.text, *line.demand_option)
         raise

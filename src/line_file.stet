@@ -18,6 +18,7 @@ pub fn Parser.feed(edit self, bytes: [u8]) {
 
 pub fn Parser.finish(take self) -> Line {
   claim if succeeds { result.stops.all_distinct(stop => stop.name) }
+  claim if succeeds { result.stops.all(stop => stop.rate <= 1_000_000) }
 
   if @first_fault is some(fault) { fail fault }
   @splitter.end_line(record => @draft.add(record))
@@ -29,6 +30,7 @@ pub fn Parser.finish(take self) -> Line {
 // What the records have said so far.
 type Draft { buses: BusCount? = none, stops: List<Stop> = [] } where stops.size <= max_stops
   claim @stops.all_distinct(stop => stop.name)
+  claim @stops.all(stop => stop.rate <= 1_000_000)
 
 fn Draft.add(edit self, record: Record) {
   bad_line = Malformed.line(record.line_number)

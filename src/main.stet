@@ -4,12 +4,15 @@ import io
 import system { Setting }
 import ./arguments { Usage }
 import ./bus_line { Line }
+import ./checking { Check }
 import ./demand
 import ./line_file
+import ./placing { Place }
 import ./plans { UnknownStop }
 import ./records { Malformed }
 import ./steady { NoSteadyState }
-import ./tracing { DelayTooLarge }
+import ./sweeping { Sweep }
+import ./tracing { DelayTooLarge, Trace }
 
 type Unreadable { file: Text }
 
@@ -33,6 +36,42 @@ fn answer() -> Text {
       any read_line_file(_) returned read {
         steady.has_steady_state(demand.apply(asked.demand, read))
       }
+    }
+  }
+
+  // P11: the file's line is scaled by the demand that was asked for, and every command gets that.
+  claim before demand.apply(percent, written) {
+    any arguments.parse(_) returned asked {
+      any read_line_file(_) returned read { percent == asked.demand and written == read }
+    }
+  }
+
+  claim before Sweep.report(_, given) {
+    any demand.apply(_, _) returned scaled { given == scaled }
+  }
+
+  claim before Place.report(_, given) {
+    any demand.apply(_, _) returned scaled { given == scaled }
+  }
+
+  // The other two get it by way of their plan, and get its headway.
+  claim before plans.apply(_, given) {
+    any demand.apply(_, _) returned scaled { given == scaled }
+  }
+
+  claim before steady.headway(given) {
+    any demand.apply(_, _) returned scaled { given == scaled }
+  }
+
+  claim before Check.report(_, given, h) {
+    any plans.apply(_, _) returned planned {
+      any steady.headway(_) returned found { given == planned and h == found }
+    }
+  }
+
+  claim before Trace.report(_, given, h) {
+    any plans.apply(_, _) returned planned {
+      any steady.headway(_) returned found { given == planned and h == found }
     }
   }
 

@@ -3,10 +3,10 @@
 Tells a bus planner whether a small delay on a circular line dies away, or grows until buses bunch.
 SPEC.md gives the model, the file format and the exit codes, and NOTES.md settles what it leaves open.
 
-    check FILE [--tol T] [--top K] [PLAN]
-    sweep FILE --gain forward|backward --from A --to B --step C [--at LIST] [--tol T]
-    trace FILE --delay D --laps L [PLAN]
-    place FILE --gain forward|backward --value G --max M [--at LIST] [--tol T]
+    check FILE [--tol T] [--top K] [PLAN] [--demand P]
+    sweep FILE --gain forward|backward --from A --to B --step C [--at LIST] [--tol T] [--demand P]
+    trace FILE --delay D --laps L [PLAN] [--demand P]
+    place FILE --gain forward|backward --value G --max M [--at LIST] [--tol T] [--demand P]
 
 `check` prints the dominant modes of one lap and a verdict. `sweep` looks for a holding gain that
 makes the line stable. `trace` follows one late bus, lap by lap. `place` chooses up to M stops to hold
@@ -14,6 +14,8 @@ buses at. FILE may be `-` for standard input.
 
 LIST is stop names joined by commas, and without it a command uses all stops. PLAN is
 `--gain forward|backward --value G [--at LIST]`, and gives the answer for a file with that written in.
+`--demand P` tries a busier or quieter hour, with P percent of the file's passengers at every stop.
+P is an integer from 0 to 1000, and is 100 by default.
 
 ## Running it
 
@@ -66,6 +68,17 @@ A gain of 0.5 does nearly as well as the best, with less holding. Follow the lat
     lap 3 282.482 286.866 281.190 269.522 267.097 274.381
     spaced laps 3
 
+The file holds an average hour, so check that plan in the peak too, with a fifth more passengers:
+
+    $ tmp/main check tmp/five.txt --gain forward --value 0.5 --at Market,School --demand 120 --top 1
+    headway 281.768
+    mode 1 re 0.703075 im -0.431535 modulus 0.824946
+    radius 0.824946
+    verdict stable
+
+It's still stable. The first guess of 0.2 at those stops would not be: its radius rises from 0.965925
+to 1.014160.
+
 `place` chooses one stop at a time, and that doesn't always find the best set. On this line, with
 `--gain backward --value 0.85 --max 2`, it reaches a radius of 1.104639 with Depot and Station, where
 Depot and Park would give 1.079971. So ending with `limit` or `stalled` doesn't show that no set of
@@ -85,12 +98,17 @@ From about 10^16 times, the closing line can be wrong either way. In these examp
 
 ## What's proved
 
-Each proof covers the calls that return. Only working out the headway is proved never to panic.
-Elsewhere, overflow, indexes and the ranges of the spec's limits are checked at run time, where the
-compiler doesn't prove them safe. The proofs start from the line and the options as they were read.
-Reading those, handing them, the planned line and H to each command, writing numbers as text, and
-printing each failure's message with its exit code are only tested.
+Each proof covers the calls that return. Only scaling the rates and working out the headway are
+proved never to panic. Elsewhere, overflow, indexes and the ranges of the spec's limits are checked at
+run time, where the compiler doesn't prove them safe. The proofs start from the line and the options
+as they were read. Reading those, handing each command its own options and plan, writing numbers as
+text, and printing each failure's message with its exit code are only tested.
 
+- **Demand** (P11, P12, R17; src/demand.stet, src/main.stet). Every stop's rate becomes RATE × P / 100,
+  rounded to the nearest thousandth, halves up, and nothing else changes. At 100 the line is just the
+  file's, and at 0 it has no passengers. Every command is given that scaled line, after any plan, and
+  `check` and `trace` are given its headway. So it's the line that the points below speak of. Reading
+  P, and that it's 100 by default, are only tested.
 - **The steady state** (P1, R1 to R3; src/steady.stet, src/main.stet). A line gets a headway exactly
   when no stop is saturated and the line isn't overloaded, and no command answers for any other.
   The right reason for a refusal is found, and so is the first saturated stop. H is the exact
@@ -137,8 +155,10 @@ printing each failure's message with its exit code are only tested.
   (P7), and the closing lines against the `gain` lines.
 - `check` and `trace` with a plan, against the same commands on an edited file (P8). `place`, against
   choosing by hand with `check`. Both are on generated lines.
-- The output of all four commands, with and without lists and plans, against a 60-digit model in
-  test/reference.py, on lines of up to 40 buses and 60 stops. There `place` has up to six candidates.
+- All four commands with `--demand`, against the same commands on a file with the scaled rates written
+  in, on generated lines.
+- The output of all four commands, with and without lists, plans and demand, against a 60-digit model
+  in test/reference.py, on lines of up to 40 buses and 60 stops. There `place` has up to six candidates.
 - Reading the file, against a plain reader, on every one-byte edit of a sample and on generated edits.
 - The options, with both ends of every range, and each failure's message and their order.
 - The largest inputs, in test/largest.sh. Measured by hand, the largest sweep or trace takes under a

@@ -381,6 +381,20 @@ test "demand: a trace starts from the headway at that demand, and D must be less
   })
 }
 
+test "README.md's plan holds in the peak, and its first guess doesn't" with scenarios {
+  peak = "check - --gain forward --at Market,School --demand 120 --top 1"
+  with_tool(() => {
+    expect run_command("{peak} --value 0.5", five_stops) == printed([
+      "headway 281.768",
+      "mode 1 re 0.703075 im -0.431535 modulus 0.824946",
+      "radius 0.824946",
+      "verdict stable",
+    ])
+    expect run_command("{peak} --value 0.2", five_stops).stdout
+      .ends_with("radius 1.014160\nverdict unstable\n")
+  })
+}
+
 const each_command: List<Text> = [
   "check - --top 100",
   "sweep - --gain backward --from 0 --to 1 --step 0.5",

@@ -98,54 +98,58 @@ From about 10^16 times, the closing line can be wrong either way. In these examp
 
 ## What's proved
 
-Each proof covers the calls that return. Only scaling the rates and working out the headway are
-proved never to panic. Elsewhere, overflow, indexes and the ranges of the spec's limits are checked at
-run time, where the compiler doesn't prove them safe. The proofs start from the line and the options
-as they were read. Reading those, handing each command its own options and plan, writing numbers as
-text, and printing each failure's message with its exit code are only tested.
+The proofs cover what's decided from a line and its radii. These gaps apply to all of them:
+
+- **The radius itself is only tested.** That includes working out each mode's eigenvalue and rounding
+  it. So it's proved that a verdict fits its radius, but not that a line called stable really is.
+- **Reading is only tested.** That includes the file, the options and their defaults, and handing each
+  command its own options and plan.
+- **The printed text is only tested.** That includes writing each result as text, passing that text on
+  unchanged to be printed, and each failure's message and exit code.
+- **A crash or a hang isn't ruled out.** The proofs speak of work that finishes. Only scaling the rates
+  and working out the headway are proved never to crash. Elsewhere, an overflow or a value out of range
+  that the compiler can't rule out is caught at run time, and stops the program.
+
+With those gaps, these rules are proved:
 
 - **Demand** (P11, P12, R17; src/demand.stet, src/main.stet). Every stop's rate becomes RATE × P / 100,
   rounded to the nearest thousandth, halves up, and nothing else changes. At 100 the line is just the
-  file's, and at 0 it has no passengers. Every command is given that scaled line, after any plan, and
-  `check` and `trace` are given its headway. So it's the line that the points below speak of. Reading
-  P, and that it's 100 by default, are only tested.
+  file's, and at 0 it has no passengers. The headway, any plan and all four commands start from that
+  scaled line.
 - **The steady state** (P1, R1 to R3; src/steady.stet, src/main.stet). A line gets a headway exactly
   when no stop is saturated and the line isn't overloaded, and no command answers for any other.
   The right reason for a refusal is found, and so is the first saturated stop. H is the exact
   headway, rounded to the nearest millisecond, halves up.
 - **The verdict** (P2; src/verdicts.stet). A radius is undecided exactly when it's within the
   tolerance of 1, stable exactly when it's below that band, and unstable exactly when it's above.
-- **The worst modes** (P3, R7; src/ranking.stet, src/modes.stet, src/checking.stet). Of all the modes
-  from 1 to N/2, the ranking gives the first K in R7's order, or all if there are fewer. None that's
-  left out outranks one that's given. `check` ends with the largest of their modulus figures as the
-  radius, and with the verdict on it. Working out each mode's eigenvalue and figure, and printing the
-  `mode` lines, is only tested.
+- **The worst modes** (P3, R7; src/ranking.stet, src/modes.stet, src/checking.stet). All the modes from
+  1 to N/2 are ranked, with the largest modulus first, and a tie goes to the smaller k. `check` takes
+  the largest modulus as the radius, and gives the verdict on it. That its `mode` lines show the first
+  K of that ranking is only tested.
 - **Lists and plans** (P8, R14, R15; src/plans.stet). A list selects just the stops that it names,
   whatever its order, and without one all are selected. It's refused exactly when the line lacks one
   of its names, and the first such name is found. A plan sets the chosen gain at the selected stops,
-  and changes nothing else. That `check` and `trace` then print what they would for an edited file
-  is only tested.
-- **A sweep** (P4, P7, R9, R10; src/sweeping.stet). It tries exactly the gains of R9, each at the
+  and changes nothing else.
+- **A sweep** (P4, P7, R9, R10; src/sweeping.stet). It tries A, A + C and so on up to B, each at the
   selected stops and with all other gains unchanged. Each gets the radius and verdict that `check`
-  gives that line. Of all those gains, the first stable one is the least that's stable, and there's
-  none exactly when no gain is. The best has the least radius, and is the smallest that does. Writing
-  the gains and their results as text is only tested.
+  gives that line. `first-stable` is the least of those gains that's stable, and is `none` exactly
+  when none is. `best` is the one with the least radius, and a tie goes to the smaller gain.
 - **Choosing stops** (P9, P10, R16; src/placing.stet). Each radius is the one that `check` gives the
   line with the stops so far written in. Each added stop lowers it, no remaining candidate would have
   lowered it more, and a tie goes to the earlier stop. No stop is chosen twice or from outside the
   list, and no more than M are. The search stops at the first stable radius, and ends with `stable`
   exactly then. Otherwise it ends with `limit` if M stops are chosen, and with `stalled` only if no
-  remaining candidate lowers the radius. Writing the lines, with their names and verdicts and the
-  order of the `stops` line, is only tested.
-- **A trace** (R4, R11; src/feedback.stet, src/tracing.stet). Given a stop's a and b, passing it
-  changes every headway from the old values by R4's formula, in binary64. A trace is refused exactly
-  when D ≥ H. Working out a and b, the starting headways, running the laps, rounding and finding the
-  bunched bus are only tested.
+  remaining candidate lowers the radius. The verdict beside each radius, and the names on the `add`
+  and `stops` lines, are only tested.
+- **A trace** (R4, R11; src/feedback.stet, src/tracing.stet). A delay is refused exactly when it's at
+  least the headway. The step for one stop follows R4's formula, in binary64. The rest of a trace is
+  only tested: each stop's a and b, the starting headways, running the laps, rounding and finding the
+  bunched bus.
 - **Names** (src/line_file.stet). The line that's read never has two stops of the same name. That a
   file which repeats a name is refused is only tested.
-- **Exit 0 means a whole answer** (src/main.stet). Nothing is written to standard output until the
-  answer is finished, and it's written once. A run exits with 0 exactly when that write succeeds.
-  A write that fails, as on a full disk, may leave the start of the answer behind.
+- **Exit 0 means that the answer was written** (src/main.stet). Nothing is written to standard output
+  until the answer is finished, and it's written once. A run exits with 0 exactly when that write
+  succeeds. A write that fails, as on a full disk, may leave the start of the answer behind.
 
 ## What's only tested
 
@@ -161,6 +165,6 @@ text, and printing each failure's message with its exit code are only tested.
   in test/reference.py, on lines of up to 40 buses and 60 stops. There `place` has up to six candidates.
 - Reading the file, against a plain reader, on every one-byte edit of a sample and on generated edits.
 - The options, with both ends of every range, and each failure's message and their order.
-- The largest inputs, in test/largest.sh. Measured by hand, the largest sweep or trace takes under a
-  second, the largest `place` takes two to three seconds, and memory doesn't grow with the size of the
-  file.
+- The largest inputs, in test/largest.sh. Measured by hand, the largest sweep or trace usually takes
+  under a second, and the largest `place` two to three seconds, though REVIEWS.md has a line on which
+  it takes 18. Memory doesn't grow with the size of the file.

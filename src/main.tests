@@ -18,6 +18,13 @@ const five_stops = """
 
   """
 
+// Writes a line whose stops are named S0, S1 and so on, and have these numbers.
+fn numbered_line(buses: BusCount, stops: [Text]) -> Text {
+  "buses {buses}\n" + List.filled_by(stops.size, at => "stop S{at} {stops[at]}\n").join("")
+}
+
+fn repeated(count: Size, stop: Text) -> List<Text> { List.filled(count, stop) }
+
 fn with_tool(scene: fn()) {
   scenarios.run(main, autostart: false, files: [("line.txt", two_stops)], scene)
 }
@@ -79,6 +86,49 @@ test "check: a tiny factor that later stops grow again makes the line unstable" 
         "radius 1.434891",
         "verdict unstable",
       ])
+  })
+}
+
+// The first 30 stops multiply the delay by about 10^−224.
+test "check: a lap may shrink a delay almost to nothing, and grow it again" with scenarios {
+  stops = repeated(30, "60 0 0.001 0.001 0.5 0") + repeated(470, "60 0 0 0 1 1")
+  with_tool(() => {
+    expect run_command("check -", numbered_line(2, stops)) == printed([
+      "headway 15000.004",
+      "mode 1 re 0.857733 im 0.000000 modulus 0.857733",
+      "radius 0.857733",
+      "verdict stable",
+    ])
+  })
+}
+
+test "check and sweep: a line whose holding all but removes many modes" with scenarios {
+  held = List.filled_by(377, at => {
+    gain = (1.0 / (3.1 + 0.9 * F64(at).cos())).to_fixed(3)
+    "60 0 0 0 {gain} {gain}"
+  })
+
+  line = numbered_line(200, held + repeated(123, "60 0 0.2 3 0 0"))
+  with_tool(() => {
+    expect run_command("check - --tol 0.15", line) == printed([
+      "headway 150.928",
+      "mode 1 re 0.881991 im 0.034093 modulus 0.882649",
+      "mode 2 re 0.605057 im 0.046822 modulus 0.606866",
+      "mode 3 re 0.322713 im 0.037521 modulus 0.324887",
+      "radius 0.882649",
+      "verdict undecided",
+    ])
+
+    sweep = "sweep - --gain forward --from 0 --to 1 --step 0.25 --at S499 --tol 0.15"
+    expect run_command(sweep, line) == printed([
+      "gain 0.000 radius 0.882649 undecided",
+      "gain 0.250 radius 0.882565 undecided",
+      "gain 0.500 radius 0.882536 undecided",
+      "gain 0.750 radius 0.882561 undecided",
+      "gain 1.000 radius 0.882641 undecided",
+      "first-stable none",
+      "best 0.500",
+    ])
   })
 }
 

@@ -1,0 +1,72 @@
+#!/usr/bin/env python3
+"""Checks that a line's rates and gains don't slow $PROGRAM down.
+
+Each run is timed against the same work on an ordinary line of the same size, so that the speed of
+the machine doesn't matter.
+"""
+import functools
+import math
+import os
+import resource
+import subprocess
+
+MAX_SLOWDOWN = 2
+ATTEMPTS = 3
+PLACE = "place - --gain forward --value 0.02 --max 20 --tol {}"
+SWEEP = "sweep - --gain forward --from 0 --to 1 --step 0.001 --at S499"
+
+
+def largest_line(stops):
+    """Takes RATE, BOARD, FORWARD and BACKWARD for the first stops. The rest have no holding."""
+    stops = stops + ["0.2 3 0 0"] * (500 - len(stops))
+    return "buses 200\n" + "".join(f"stop S{at} 60 0 {stop}\n" for at, stop in enumerate(stops))
+
+
+def unevenly_held(count):
+    gains = (1 / (3.1 + 0.9 * math.cos(at)) for at in range(count))
+    return largest_line([f"0 0 {gain:.3f} {gain:.3f}" for gain in gains])
+
+
+def run(command, line):
+    """Returns the lines of the output, and the processor time that it took."""
+    before = resource.getrusage(resource.RUSAGE_CHILDREN)
+    output = subprocess.check_output([os.environ["PROGRAM"], *command.split()], input=line, text=True)
+    after = resource.getrusage(resource.RUSAGE_CHILDREN)
+    return output.splitlines(), after.ru_utime + after.ru_stime - before.ru_utime - before.ru_stime
+
+
+def run_at_usual_speed(command, line):
+    """Returns the lines of the output. A busy machine can slow any one run, so it gets a few."""
+    slowdowns = []
+    for _ in range(ATTEMPTS):
+        output, seconds = run(command, line)
+        slowdowns.append(seconds / usual_seconds(command, len(slowdowns)))
+        if slowdowns[-1] <= MAX_SLOWDOWN:
+            return output
+    raise AssertionError(f"{line}{command} took {min(slowdowns):.1f} times as long as usual")
+
+
+@functools.cache
+def usual_seconds(command, _attempt):
+    return run(command, unevenly_held(100))[1]
+
+
+def expect_placed(line, tolerance, first_stop, millionths):
+    """Expects 20 stops in a row to be chosen. The radii begin with that of the start."""
+    names = [f"S{first_stop + count}" for count in range(20)]
+    labels = ["start", *(f"add {name}" for name in names)]
+    expected = [f"{label} radius 0.{radius} undecided" for label, radius in zip(labels, millionths)]
+    expected += [f"stops 20 {','.join(names)}", "ended limit"]
+    output = run_at_usual_speed(PLACE.format(tolerance), line)
+    assert output == expected, output
+
+
+run_at_usual_speed(SWEEP, unevenly_held(377))
+expect_placed(unevenly_held(377), "0.15", 377, [
+    882649, 882641, 882632, 882623, 882614, 882606, 882597, 882588, 882580, 882571, 882562,
+    882553, 882545, 882536, 882527, 882519, 882510, 882501, 882493, 882484, 882475,
+])
+expect_placed(largest_line(["0 0 0.28 0.28"] * 330), "0.1", 330, [
+    913609, 913600, 913591, 913582, 913573, 913564, 913555, 913546, 913536, 913527, 913518,
+    913509, 913500, 913491, 913482, 913473, 913464, 913455, 913446, 913437, 913428,
+])

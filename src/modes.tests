@@ -1,4 +1,6 @@
+import random
 import ./bus_line { Gain, Stop }
+import ./figures { signed_text }
 import ./samples { BusyStop, BusyStops, busy_line, idle_stop }
 
 // Applies one stop of R4 to a wave of modulus 1, and returns what each bus was multiplied by.
@@ -97,4 +99,63 @@ test "a factor counts as zero only if it's zero but for rounding" {
   expect first_mode(buses, unused).eigenvalue == Complex { re: 0.0, im: 0.0 }
   expect (first_mode(buses, barely_used_stop(gain, gain)).eigenvalue.modulus() - least).abs()
     < 1e-14
+}
+
+// A delay shrinks or grows furthest over many stops of one kind, so this draws 500 in stretches.
+// It takes a seed because generated gains are mostly too near 0 or 1 to shrink a delay.
+fn stretched_line(buses: BusCount, seed: u64) -> Line {
+  var rng = random.new(seed), stops = List<BusyStop>()
+  while stops.size < 500 {
+    rate = if rng.below(2) == 0 { 0 } else { rng.below(20_000) }
+    forward = rng.below(1001)
+    backward = [0, forward, rng.below(1001)][rng.below(3)]
+    stops.grow_by(1 + rng.below(500), BusyStop { rate, forward, backward })
+  }
+
+  stops.truncate(500)
+  busy_line(buses, stops)
+}
+
+// Unlike test/speed.py, this also fails on a processor that's quick with subnormal floats. The next
+// factor's parts are zero or over a quarter of epsilon, so multiplying by them stays normal too.
+test "no lap computes with subnormal floats" (buses: BusCount, seed: u64) {
+  least_part = F64.smallest_normal() / (F64.epsilon() / 4.0)
+  line = stretched_line(buses, seed)
+  stops = line.stops.map(stop => Feedback(stop))
+  least_mode = all(line).min_by(mode => mode.eigenvalue.modulus()) else panic("there is a mode")
+  for passed in 1..=stops.size {
+    Complex { re, im } = lap_eigenvalue(stops[..passed], rotation(least_mode.k, buses))
+    expect re == 0.0 or re.abs() >= least_part
+    expect im == 0.0 or im.abs() >= least_part
+  }
+}
+
+// Compares each mode's figures with those of R5's product, carried through every stop.
+fn expect_figures_of_the_whole_product(line: Line) {
+  for mode in all(line) {
+    Complex { re: cos, im: sin } = rotation(mode.k, line.buses)
+    var whole = Complex { re: 1.0, im: 0.0 }
+    for stop in line.stops {
+      Feedback { ahead: a, behind: b } = Feedback(stop)
+      factor = Complex { re: 1.0 + (a - b) * (1.0 - cos), im: (a + b) * sin }
+      whole =
+        whole.times(if factor.modulus() < 1e-12 { Complex { re: 0.0, im: 0.0 } } else { factor })
+    }
+
+    expect signed_text(mode.eigenvalue.re) == signed_text(whole.re)
+    expect signed_text(mode.eigenvalue.im) == signed_text(whole.im)
+    expect mode.modulus == Figure(whole.modulus())
+  }
+}
+
+test "the figures are those of the whole product" (buses: BusCount, seed: u64) {
+  expect_figures_of_the_whole_product(stretched_line(buses, seed))
+}
+
+// The first stops shrink the last mode by as much as 10^7 each, and all the others triple it.
+test "the figures are those of the whole product, however far it dips on the way" {
+  shrinking = List.filled(each(0..=120), barely_used_stop(each(500, 499, 490), 0))
+  tripling =
+    List.filled(500 - shrinking.size, Stop { ..idle_stop(), forward: 1000, backward: 1000 })
+  expect_figures_of_the_whole_product(Line { buses: each(2, 6), stops: shrinking + tripling })
 }

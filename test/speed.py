@@ -7,6 +7,7 @@ the machine doesn't matter.
 import functools
 import math
 import os
+import random
 import resource
 import subprocess
 
@@ -14,6 +15,8 @@ MAX_SLOWDOWN = 2
 ATTEMPTS = 3
 PLACE = "place - --gain forward --value 0.02 --max 20 --tol {}"
 SWEEP = "sweep - --gain forward --from 0 --to 1 --step 0.001 --at S499"
+SHORT_SWEEP = SWEEP.replace("0.001", "0.01")
+rng = random.Random(1)
 
 
 def largest_line(stops):
@@ -25,6 +28,21 @@ def largest_line(stops):
 def unevenly_held(count):
     gains = (1 / (3.1 + 0.9 * math.cos(at)) for at in range(count))
     return largest_line([f"0 0 {gain:.3f} {gain:.3f}" for gain in gains])
+
+
+def drawn_stretch(count):
+    """Returns stops of one kind, which may shrink a delay or grow it."""
+    rate, board = rng.choice([(0, 0), (0.001, 0.001), (rng.randint(0, 7999) / 1000, 3)])
+    forward, backward = rng.randint(0, 1000), rng.choice([0, rng.randint(0, 1000)])
+    return [f"{rate} {board} {forward / 1000} {backward / 1000}"] * count
+
+
+def drawn_holding(count):
+    """Returns stops with gains from some range. Each of them all but removes some modes."""
+    least = rng.randint(200, 400)
+    most = least + rng.randint(0, 200)
+    gains = (rng.randint(least, most) / 1000 for _ in range(count))
+    return [f"0 0 {gain} {gain}" for gain in gains]
 
 
 def run(command, line):
@@ -70,3 +88,10 @@ expect_placed(largest_line(["0 0 0.28 0.28"] * 330), "0.1", 330, [
     913609, 913600, 913591, 913582, 913573, 913564, 913555, 913546, 913536, 913527, 913518,
     913509, 913500, 913491, 913482, 913473, 913464, 913455, 913446, 913437, 913428,
 ])
+
+# A sweep works out radii just as place does, and takes a tenth of the time.
+# Few lines are slow, so a short one picks out the likeliest.
+for draw in [drawn_stretch, drawn_holding]:
+    lines = [largest_line(draw(rng.randint(200, 500))) for _ in range(150)]
+    for line in sorted(lines, key=lambda line: run(SHORT_SWEEP, line)[1])[-5:]:
+        run_at_usual_speed(SWEEP, line)

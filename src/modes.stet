@@ -7,6 +7,8 @@ import ./ranking
 
 pub data Complex { re: F64, im: F64 }
 
+const zero = Complex { re: 0.0, im: 0.0 }
+
 fn Complex.times(self, other: Complex) -> Complex {
   Complex { re: @re * other.re - @im * other.im, im: @re * other.im + @im * other.re }
 }
@@ -16,6 +18,13 @@ fn Complex.modulus(self) -> F64 { @re.hypot(@im) }
 
 // A factor whose modulus is below this counts as zero.
 const least_factor = 1e-12
+
+// A product that falls below this counts as zero too. Otherwise it could go on down to subnormal
+// floats, on which many processors are far slower. No figure changes: with a load below 1, no
+// factor's modulus is over 3, so the rest of the lap can't grow it to half a millionth.
+const least_product = 1e-250
+
+expect least_product * 3.0.powi(bus_line.max_stops) < 0.000_000_5
 
 pub data Mode { k: Int, eigenvalue: Complex, modulus: Figure }
 
@@ -80,8 +89,9 @@ fn lap_eigenvalue(stops: [Feedback], turn: Complex) -> Complex {
   for stop in stops {
     re = 1.0 + (stop.ahead - stop.behind) * (1.0 - turn.re)
     im = (stop.ahead + stop.behind) * turn.im
-    if re * re + im * im < least_factor * least_factor { return Complex { re: 0.0, im: 0.0 } }
+    if re * re + im * im < least_factor * least_factor { return zero }
     product = product.times(Complex { re, im })
+    if product.re.abs() + product.im.abs() < least_product { return zero }
   }
 
   product

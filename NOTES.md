@@ -22,6 +22,8 @@ None.
     no remaining candidate lowers the radius.
 11. Demand changes only the passenger rates, and changes them at every stop, whatever `--at` lists.
 12. Without `--demand`, or with `--demand 100`, every answer is that for the rates in the file.
+13. On any line within the limits, whatever its rates and gains, `place` with M at 20 takes a few
+    seconds at most.
 
 ## Other rules
 - FILE is the second argument even if it looks like an option, so `check --tol` reads a file of that

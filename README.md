@@ -165,6 +165,10 @@ With those gaps, these rules are proved:
   in test/reference.py, on lines of up to 40 buses and 60 stops. There `place` has up to six candidates.
 - Reading the file, against a plain reader, on every one-byte edit of a sample and on generated edits.
 - The options, with both ends of every range, and each failure's message and their order.
-- The largest inputs, in test/largest.sh. Measured by hand, the largest sweep or trace usually takes
-  under a second, and the largest `place` two to three seconds, though REVIEWS.md has a line on which
-  it takes 18. Memory doesn't grow with the size of the file.
+- That no figure changes when a mode's product is cut off below 10^−250, for speed. It's compared with
+  the whole product, on generated lines and on lines that shrink it and grow it again.
+- That a line's rates and gains don't slow `place` or `sweep` down. test/speed.py times them against
+  the same work on an ordinary line.
+- The largest inputs, in test/largest.sh. Measured by hand, the largest sweep or trace takes under half
+  a second, and the largest `place` two to three seconds, whatever the rates and gains. Memory doesn't
+  grow with the size of the file.

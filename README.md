@@ -84,17 +84,25 @@ to 1.014160.
 Depot and Park would give 1.079971. So ending with `limit` or `stalled` doesn't show that no set of
 stops would make a line stable.
 
+Radii are compared as printed, so at an exact rounding tie `place` may pass over a stop for an
+identical later one, and the plan is just as good.
+
 ## Where a trace can be wrong
 
 `trace` works in binary64, and gives no warning when that isn't enough. If a stretch of stops
 multiplies a delay by billions, trust `check` over `trace`, whose rounding errors grow just as much.
-From about 10^16 times, the closing line can be wrong either way. In these examples every stop is
+From about 10^16 times, the closing line can be wrong either way. In these two examples every stop is
 `stop NAME 60 0 0 0 FORWARD BACKWARD`, and the options are `--delay 60 --laps 20`.
 
 - False bunching: 2 buses, one stop with the gains `0.27 0.23`, then 38 with `0.9 1`. The first stop
   removes the delay and the radius is 0.000000, but `trace` bunches in lap 2.
 - Missed bunching: 3 buses, 30 stops with `0.32 0.34`, then 170 with `1 1`. The radius is 1.606938
   and the exact model bunches in lap 9, but `trace` ends with `spaced laps 20`.
+
+**Low gains don't make a trace safe.** A long stretch of ordinary stops with no holding is enough.
+Take 40 buses and the stops S0 to S499: 200 of `10 0 0 0 0.25 0.25`, then 300 of `10 0 2 3 0 0`.
+`check` rightly calls this line stable, with a radius of 0.436383. But `trace --delay 60 --laps 20`
+ends with `bunched lap 1 stop S453 bus 23`, where exact arithmetic gives `spaced laps 20`.
 
 ## What's proved
 

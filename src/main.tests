@@ -220,6 +220,23 @@ test "trace: the given examples" with scenarios {
   })
 }
 
+// Exact arithmetic gives `spaced laps 20`. R13 allows the false bunching, and README.md quotes it.
+test "README.md's stable line with low gains, on which a trace is wrong" with scenarios {
+  line = numbered_line(40, repeated(200, "10 0 0 0 0.25 0.25") + repeated(300, "10 0 2 3 0 0"))
+  with_tool(() => {
+    expect run_command("check -", line) == printed([
+      "headway 500.000",
+      "mode 1 re -0.011130 im -0.436241 modulus 0.436383",
+      "mode 2 re -0.034412 im 0.007059 modulus 0.035129",
+      "mode 3 re 0.000296 im 0.000371 modulus 0.000474",
+      "radius 0.436383",
+      "verdict stable",
+    ])
+    expect run_command("trace - --delay 60 --laps 20", line).stdout
+      .ends_with("\nbunched lap 1 stop S453 bus 23\n")
+  })
+}
+
 test "trace: the delay must be less than the headway" with scenarios {
   with_tool(() => {
     expect run_command("trace line.txt --delay 300 --laps 1") == refused(5, "delay too large")
@@ -344,6 +361,15 @@ test "README.md's line, on which one stop at a time misses the best pair" with s
       .ends_with("radius 1.104639 unstable\nstops 2 Depot,Station\nended limit\n")
     expect run_command("check - {plan} --at Depot,Park", five_stops).stdout
       .contains("\nradius 1.079971\n")
+  })
+}
+
+// Any three stops give exactly 5.2734375, which R13 lets round either way.
+test "at a rounding tie, place may pass over a stop for an identical later one" with scenarios {
+  line = numbered_line(6, repeated(8, "300 0 2.5 3 0 0"))
+  with_tool(() => {
+    expect run_command("place - --gain forward --value 0.025 --max 3", line).stdout
+      .ends_with("add S3 radius 5.273437 unstable\nstops 3 S0,S1,S3\nended limit\n")
   })
 }
 

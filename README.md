@@ -178,5 +178,5 @@ With those gaps, these rules are proved:
 - That a line's rates and gains don't slow `place` or `sweep` down. test/speed.py times them against
   the same work on an ordinary line.
 - The largest inputs, in test/largest.sh. Measured by hand, the largest sweep or trace takes under half
-  a second, and the largest `place` two to three seconds, whatever the rates and gains. Memory doesn't
+  a second, and the largest `place` about two seconds, whatever the rates and gains. Memory doesn't
   grow with the size of the file.

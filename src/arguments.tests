@@ -1,5 +1,6 @@
 import random
 import ./numbers { millionths_text, thousandths_text }
+import ./samples { written_list, written_plan }
 
 fn requested(command_line: Str) -> Request { parse(command_line.words().map(word => "{word}")) }
 
@@ -69,15 +70,6 @@ test "a list may not have an empty, ill-formed or repeated name" {
   expect parse_stop_list("x".repeat(65)) is none
 }
 
-fn written_list(at: StopList?) -> List<Text> {
-  if at is some(names) { ["--at {names.join(",")}"] } else { [] }
-}
-
-fn written_plan(plan: Plan?) -> List<Text> {
-  Plan { direction, gain, at } = plan else return []
-  ["--gain {direction.name}", "--value {thousandths_text(gain)}"] + written_list(at)
-}
-
 // Returns the command's name and all of its options.
 fn written(request: Request) -> (Text, List<Text>) {
   (name, options) = written_command(request.command)
@@ -98,7 +90,8 @@ fn written_command(command: Command) -> (Text, List<Text>) {
         "--to {thousandths_text(sweep.to)}",
         "--step {thousandths_text(sweep.step)}",
         "--tol {millionths_text(sweep.tolerance)}",
-      ] + written_list(sweep.at),
+        written_list(sweep.at),
+      ],
     )
     :trace(traced, plan) => (
       "trace",

@@ -1,4 +1,5 @@
-import ./samples { file_text, idle_stop, with_writable_rates }
+import ./sample_files { file_text }
+import ./samples { idle_stop, with_writable_rates }
 
 fn parse(file: [u8]) -> Line {
   var parser = Parser.new()

@@ -2,9 +2,11 @@
 import server/scenarios { CommandResult, run_command }
 import ./bus_line { BusCount, Gain }
 import ./demand { Demand }
-import ./numbers { thousandths_text }
-import ./plans { Direction }
-import ./samples { BusyStop, BusyStops, busy_line, edited_line, file_text, picked_stops }
+import ./plans { Direction, Plan }
+import ./sample_files { file_text, four_like_stops, numbered_stops }
+import ./samples {
+  BusyStop, BusyStops, busy_line, edited_line, picked_stops, written_list, written_plan,
+}
 
 const two_stops = "buses 4\nstop A 540 30 2 3 0 0\nstop B 540 30 2 3 0 0\n"
 
@@ -17,13 +19,6 @@ const five_stops = """
   stop Park 260 20 1.5 2 0 0
 
   """
-
-// Writes a line whose stops are named S0, S1 and so on, and have these numbers.
-fn numbered_line(buses: BusCount, stops: [Text]) -> Text {
-  "buses {buses}\n" + List.filled_by(stops.size, at => "stop S{at} {stops[at]}\n").join("")
-}
-
-fn repeated(count: Size, stop: Text) -> List<Text> { List.filled(count, stop) }
 
 fn with_tool(scene: fn()) {
   scenarios.run(main, autostart: false, files: [("line.txt", two_stops)], scene)
@@ -77,23 +72,22 @@ test "check: T defaults to 0.001 and K to 3" with scenarios {
 }
 
 test "check: a tiny factor that later stops grow again makes the line unstable" with scenarios {
-  tripling = List.filled_by(16, at => "stop S{at} 60 0 0 0 1 1\n").join("")
+  stops = List.filled(1, "60 0 0.001 0.001 0.5 0") + List.filled(16, "60 0 0 0 1 1")
   with_tool(() => {
-    expect run_command("check -", "buses 2\nstop A 60 0 0.001 0.001 0.5 0\n" + tripling)
-      == printed([
-        "headway 510.000",
-        "mode 1 re 1.434891 im 0.000000 modulus 1.434891",
-        "radius 1.434891",
-        "verdict unstable",
-      ])
+    expect run_command("check -", numbered_stops(2, stops)) == printed([
+      "headway 510.000",
+      "mode 1 re 1.434891 im 0.000000 modulus 1.434891",
+      "radius 1.434891",
+      "verdict unstable",
+    ])
   })
 }
 
 // The first 30 stops multiply the delay by about 10^−224.
 test "check: a lap may shrink a delay almost to nothing, and grow it again" with scenarios {
-  stops = repeated(30, "60 0 0.001 0.001 0.5 0") + repeated(470, "60 0 0 0 1 1")
+  stops = List.filled(30, "60 0 0.001 0.001 0.5 0") + List.filled(470, "60 0 0 0 1 1")
   with_tool(() => {
-    expect run_command("check -", numbered_line(2, stops)) == printed([
+    expect run_command("check -", numbered_stops(2, stops)) == printed([
       "headway 15000.004",
       "mode 1 re 0.857733 im 0.000000 modulus 0.857733",
       "radius 0.857733",
@@ -108,7 +102,7 @@ test "check and sweep: a line whose holding all but removes many modes" with sce
     "60 0 0 0 {gain} {gain}"
   })
 
-  line = numbered_line(200, held + repeated(123, "60 0 0.2 3 0 0"))
+  line = numbered_stops(200, held + List.filled(123, "60 0 0.2 3 0 0"))
   with_tool(() => {
     expect run_command("check - --tol 0.15", line) == printed([
       "headway 150.928",
@@ -222,7 +216,8 @@ test "trace: the given examples" with scenarios {
 
 // Exact arithmetic gives `spaced laps 20`. R13 allows the false bunching, and README.md quotes it.
 test "README.md's stable line with low gains, on which a trace is wrong" with scenarios {
-  line = numbered_line(40, repeated(200, "10 0 0 0 0.25 0.25") + repeated(300, "10 0 2 3 0 0"))
+  line =
+    numbered_stops(40, List.filled(200, "10 0 0 0 0.25 0.25") + List.filled(300, "10 0 2 3 0 0"))
   with_tool(() => {
     expect run_command("check -", line) == printed([
       "headway 500.000",
@@ -290,8 +285,7 @@ test "P8: check and trace answer as if the plan were written into the file" (
   picks: List<u16>,
 ) with scenarios {
   at = each(none, picked_stops(stops, picks))
-  list = at.map(names => " --at {names.join(",")}") else ""
-  plan = "--gain {direction.name} --value {thousandths_text(gain)}{list}"
+  plan = written_plan(Plan { direction, gain, at }).join(" ")
   with_tool(() => {
     for command in ["check - --top 100", "trace - --delay 1 --laps 3"] {
       expect run_command("{command} {plan}", file_text(busy_line(buses, stops)))
@@ -329,7 +323,7 @@ test "place: the given examples" with scenarios {
       "ended stable",
     ])
 
-    alike = "buses 2\n" + ["A", "B", "C", "D"].map(name => "stop {name} 200 10 2 3 0 0\n").join("")
+    alike = four_like_stops("200 10 2 3 0 0")
     expect run_command("place - --max 2 --at D,C,B --value 0.15 --gain forward", alike) == printed([
       "start radius 2.073600 unstable",
       "add B radius 1.555200 unstable",
@@ -366,7 +360,7 @@ test "README.md's line, on which one stop at a time misses the best pair" with s
 
 // Any three stops give exactly 5.2734375, which R13 lets round either way.
 test "at a rounding tie, place may pass over a stop for an identical later one" with scenarios {
-  line = numbered_line(6, repeated(8, "300 0 2.5 3 0 0"))
+  line = numbered_stops(6, List.filled(8, "300 0 2.5 3 0 0"))
   with_tool(() => {
     expect run_command("place - --gain forward --value 0.025 --max 3", line).stdout
       .ends_with("add S3 radius 5.273437 unstable\nstops 3 S0,S1,S3\nended limit\n")
@@ -480,7 +474,7 @@ const each_command: List<Text> = [
 
 test "demand: the scaled rates decide whether there's a steady state" with scenarios {
   saturated = "buses 3\nstop A 100 10 10 3 0 0\nstop B 100 10 20 3 0 0\n"
-  overloaded = "buses 2\n" + ["A", "B", "C", "D"].map(name => "stop {name} 9 0 10 3 0 0\n").join("")
+  overloaded = four_like_stops("9 0 10 3 0 0")
   with_tool(() => {
     for command in each_command {
       expect run_command("{command} --demand 99", saturated).exit_code == 0
@@ -521,11 +515,11 @@ test "P11 and P12: each command answers as if every rate were scaled in the file
     stop.rate = hundredths / 100 + if hundredths % 100 >= 50 { 1 } else { 0 }
   }
 
-  list = picked_stops(stops, picks).map(names => " --at {names.join(",")}") else ""
+  list = written_list(picked_stops(stops, picks))
   with_tool(() => {
     for command in each_command {
-      takes_plan = not command.contains("--gain")
-      full = command + (if takes_plan { " --gain forward --value 0.3" } else { "" }) + list
+      plan = if command.contains("--gain") { "" } else { "--gain forward --value 0.3" }
+      full = "{command} {plan} {list}"
       expect run_command("{full} --demand {percent}", file_text(written))
         == run_command(full, file_text(edited))
     }
@@ -591,8 +585,7 @@ test "each fault of a file has its message and exit code" with scenarios {
     expect run_command(command, saturated) == refused(5, "saturated: B")
     expect run_command(command, saturated + "junk") == refused(4, "malformed: line 4")
 
-    half_loaded = ["A", "B", "C", "D"].map(stop => "stop {stop} 100 0 10 3 0 0\n")
-    expect run_command(command, "buses 2\n" + half_loaded.join("")) == refused(5, "overloaded")
+    expect run_command(command, four_like_stops("100 0 10 3 0 0")) == refused(5, "overloaded")
   })
 }
 

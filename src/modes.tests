@@ -1,7 +1,7 @@
 import random
 import ./bus_line { Gain, Stop }
 import ./figures { signed_text }
-import ./samples { BusyStop, BusyStops, busy_line, idle_stop }
+import ./samples { BusyStop, BusyStops, barely_used_stop, busy_line, idle_stop }
 
 // Applies one stop of R4 to a wave of modulus 1, and returns what each bus was multiplied by.
 fn measured_factors(stop: Stop, wave: [Complex]) -> List<Complex> {
@@ -78,11 +78,6 @@ test "a factor that's zero but for rounding isn't amplified by the other stops" 
   stops[0] = Stop { ..idle_stop(), forward: 500, backward: 500 }
   first = dominant(Line { buses: 4, stops }, 1)[0]
   expect first.k == 1 and first.eigenvalue == Complex { re: 0.0, im: 0.0 }
-}
-
-// A stop whose load is one unit, which is the least that isn't zero.
-fn barely_used_stop(forward: Gain, backward: Gain) -> Stop {
-  Stop { ..idle_stop(), rate: 1, board: 1, forward, backward }
 }
 
 fn first_mode(buses: BusCount, stop: Stop) -> Mode {

@@ -1,6 +1,8 @@
 import ./bus_line { BusCount, Stop, StopName }
 import ./checking { Check }
-import ./samples { BusyStop, UnsaturatedRate, busy_line, edited_line, idle_stop, picked_stops }
+import ./samples {
+  BusyStop, UnsaturatedRate, barely_used_stop, busy_line, edited_line, idle_stop, picked_stops,
+}
 
 // Few values, so that stops often tie, and loads that a few stops can make up for.
 type FewValues = Int where 0 <= it <= 3
@@ -100,15 +102,15 @@ test "a stop may be given a factor of zero, and a radius may be in exponent form
 }
 
 test "of two stops whose radii differ only past the sixth decimal, the earlier is chosen" {
-  barely_used = Stop { ..idle_stop(), name: "Earlier", rate: 1, board: 1 }
-  line = Line { buses: 2, stops: [barely_used, Stop { ..idle_stop(), name: "Later" }] }
+  earlier = Stop { ..barely_used_stop(), name: "Earlier" }
+  line = Line { buses: 2, stops: [earlier, Stop { ..idle_stop(), name: "Later" }] }
   place = Place { direction: :forward, gain: 100, limit: 20, at: none, tolerance: 1000 }
   expect place.report(line).contains("add Earlier radius 0.800000 stable\n")
 }
 
 // The factor would go from 1.000000033 to −0.999999967.
 test "a radius that's lower only past the sixth decimal isn't lower" {
-  line = Line { buses: 2, stops: [Stop { ..idle_stop(), rate: 1, board: 1 }] }
+  line = Line { buses: 2, stops: [barely_used_stop()] }
   expect Place { direction: :forward, gain: 1000, limit: 20, at: none, tolerance: 0 }.report(line)
     == "start radius 1.000000 undecided\nstops 0\nended stalled\n"
 }

@@ -1,22 +1,16 @@
-// Lines for the tests of several modules.
+// Stops, lines and plans for the tests of several modules. sample_files.tests has lines as text.
 import ./bus_line { BusCount, Gain, Line, Stop, StopName }
-import ./plans { Direction, StopList }
+import ./numbers { thousandths_text }
+import ./plans { Direction, Plan, StopList }
 
 // A stop that has no passengers and no control, so it leaves the headways alone.
 pub fn idle_stop() -> Stop {
   Stop { name: "A", run: 1, fixed: 0, rate: 0, board: 0, forward: 0, backward: 0 }
 }
 
-// Writes a line as a file, with the names S0, S1 and so on in place of its own.
-pub fn file_text(line: Line) -> Text {
-  var text = "buses {line.buses}\n"
-  for index, stop in line.stops {
-    values: List<Int> = [stop.run, stop.fixed, stop.rate, stop.board, stop.forward, stop.backward]
-    decimals = values.map(value => "{value / 1000}.{(value % 1000).zero_pad(3)}")
-    text.add("stop S{index} {decimals.join(" ")}\n")
-  }
-
-  text
+// A stop whose load is one unit, which is the least that isn't zero.
+pub fn barely_used_stop(forward: Gain = 0, backward: Gain = 0) -> Stop {
+  Stop { ..idle_stop(), rate: 1, board: 1, forward, backward }
 }
 
 // A generated line may have rates that only demand can give. This lowers those to fit in a file.
@@ -54,6 +48,15 @@ pub fn picked_stops(stops: BusyStops, picks: [u16]) -> StopList? {
   var names = List<StopName>()
   for pick in picks { names.push_unique("S{pick % stops.size}") }
   StopList.of(names)
+}
+
+// Returns `--at` with its value, or an empty text if there's no list.
+pub fn written_list(at: StopList?) -> Text { at.map(names => "--at {names.join(",")}") else "" }
+
+// Returns each of a plan's options with its value.
+pub fn written_plan(plan: Plan?) -> List<Text> {
+  Plan { direction, gain, at } = plan else return []
+  ["--gain {direction.name}", "--value {thousandths_text(gain)}", written_list(at)]
 }
 
 // The line that a planner would get by editing the file.

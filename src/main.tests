@@ -1,135 +1,45 @@
-// These tests run the real main on a simulated machine.
+// Helpers for the tests in end_to_end/, which run the whole program.
 import server/scenarios { CommandResult, run_command }
 import ./bus_line { BusCount, Gain }
 import ./demand { Demand }
 import ./plans { Direction, Plan }
-import ./sample_files { file_text, four_like_stops, numbered_stops }
+import ./sample_files {
+  file_text, five_stops, four_like_stops, numbered_stops, one_held_stop, stable_line, two_stops,
+  unevenly_held_line, unstable_line,
+}
 import ./samples {
   BusyStop, BusyStops, busy_line, edited_line, picked_stops, written_list, written_plan,
 }
 
-const two_stops = "buses 4\nstop A 540 30 2 3 0 0\nstop B 540 30 2 3 0 0\n"
-
-const five_stops = """
-  buses 6
-  stop Depot 300 30 0.5 3 0 0
-  stop Market 240 20 3 3 0 0
-  stop School 280 20 1 3 0 0.05
-  stop Station 320 40 4 3 0.1 0
-  stop Park 260 20 1.5 2 0 0
-
-  """
-
-fn with_tool(scene: fn()) {
+// Runs the real main on a simulated machine, which has the file line.txt.
+pub fn with_tool(scene: fn()) {
   scenarios.run(main, autostart: false, files: [("line.txt", two_stops)], scene)
 }
 
-fn printed(lines: [Str]) -> CommandResult { CommandResult { stdout: lines.join("\n") + "\n" } }
+pub fn printed(lines: [Str]) -> CommandResult { CommandResult { stdout: lines.join("\n") + "\n" } }
 
-fn refused(exit_code: u8, message: Str) -> CommandResult {
+pub fn refused(exit_code: u8, message: Str) -> CommandResult {
   CommandResult { exit_code, stderr: "{message}\n" }
 }
 
-test "check: the given examples" with scenarios {
-  with_tool(() => {
-    expect run_command("check line.txt") == printed([
-      "headway 300.000",
-      "mode 2 re 1.440000 im 0.000000 modulus 1.440000",
-      "mode 1 re 1.200000 im 0.220000 modulus 1.220000",
-      "radius 1.440000",
-      "verdict unstable",
-    ])
-    expect run_command("check -", "# held line\nbuses 4\n\nstop A 1100 70 2 3 0.6 0") == printed([
-      "headway 300.000",
-      "mode 1 re 0.500000 im -0.500000 modulus 0.707107",
-      "mode 2 re 0.000000 im 0.000000 modulus 0.000000",
-      "radius 0.707107",
-      "verdict stable",
-    ])
-    expect run_command("check - --tol 0.002", "buses 2\nstop A 560 10 2 3 0.099 0\n") == printed([
-      "headway 300.000",
-      "mode 1 re 1.002000 im 0.000000 modulus 1.002000",
-      "radius 1.002000",
-      "verdict undecided",
-    ])
-    expect run_command("check - --top 2 --tol 0", "buses 6\nstop A 580 10 2 3 0.1 0\n") == printed([
-      "headway 100.000",
-      "mode 1 re 1.000000 im 0.000000 modulus 1.000000",
-      "mode 2 re 1.000000 im 0.000000 modulus 1.000000",
-      "radius 1.000000",
-      "verdict undecided",
-    ])
-  })
+pub fn expect_usage_failure(words: Str) {
+  result = run_command(words)
+  expect result.exit_code == 2 and result.stdout == ""
+  expect result.stderr.starts_with("usage: ") and result.stderr.count("\n") == 1
 }
 
-test "check: T defaults to 0.001 and K to 3" with scenarios {
-  with_tool(() => {
-    on_edge = run_command("check -", "buses 10\nstop A 600 0 30 0.001 0 0").stdout
-    expect on_edge.count("mode ") == 3 and on_edge.ends_with("1.001000\nverdict undecided\n")
-    past_edge = run_command("check -", "buses 10\nstop A 600 0 30.03 0.001 0 0").stdout
-    expect past_edge.ends_with("1.001001\nverdict unstable\n")
-  })
-}
-
-test "check: a tiny factor that later stops grow again makes the line unstable" with scenarios {
-  stops = List.filled(1, "60 0 0.001 0.001 0.5 0") + List.filled(16, "60 0 0 0 1 1")
-  with_tool(() => {
-    expect run_command("check -", numbered_stops(2, stops)) == printed([
-      "headway 510.000",
-      "mode 1 re 1.434891 im 0.000000 modulus 1.434891",
-      "radius 1.434891",
-      "verdict unstable",
-    ])
-  })
-}
-
-// The first 30 stops multiply the delay by about 10^−224.
-test "check: a lap may shrink a delay almost to nothing, and grow it again" with scenarios {
-  stops = List.filled(30, "60 0 0.001 0.001 0.5 0") + List.filled(470, "60 0 0 0 1 1")
-  with_tool(() => {
-    expect run_command("check -", numbered_stops(2, stops)) == printed([
-      "headway 15000.004",
-      "mode 1 re 0.857733 im 0.000000 modulus 0.857733",
-      "radius 0.857733",
-      "verdict stable",
-    ])
-  })
-}
-
-test "check and sweep: a line whose holding all but removes many modes" with scenarios {
-  held = List.filled_by(377, at => {
-    gain = (1.0 / (3.1 + 0.9 * F64(at).cos())).to_fixed(3)
-    "60 0 0 0 {gain} {gain}"
-  })
-
-  line = numbered_stops(200, held + List.filled(123, "60 0 0.2 3 0 0"))
-  with_tool(() => {
-    expect run_command("check - --tol 0.15", line) == printed([
-      "headway 150.928",
-      "mode 1 re 0.881991 im 0.034093 modulus 0.882649",
-      "mode 2 re 0.605057 im 0.046822 modulus 0.606866",
-      "mode 3 re 0.322713 im 0.037521 modulus 0.324887",
-      "radius 0.882649",
-      "verdict undecided",
-    ])
-
-    sweep = "sweep - --gain forward --from 0 --to 1 --step 0.25 --at S499 --tol 0.15"
-    expect run_command(sweep, line) == printed([
-      "gain 0.000 radius 0.882649 undecided",
-      "gain 0.250 radius 0.882565 undecided",
-      "gain 0.500 radius 0.882536 undecided",
-      "gain 0.750 radius 0.882561 undecided",
-      "gain 1.000 radius 0.882641 undecided",
-      "first-stable none",
-      "best 0.500",
-    ])
-  })
-}
+// One valid command line for each command. They all read standard input.
+pub const each_command: List<Text> = [
+  "check - --top 100",
+  "sweep - --gain backward --from 0 --to 1 --step 0.5",
+  "trace - --delay 1 --laps 3",
+  "place - --gain forward --value 0.3 --max 2",
+]
 
 test "sweep: the given example" with scenarios {
   with_tool(() => {
     command = "sweep - --gain forward --from 0 --to 0.35 --step 0.1"
-    expect run_command(command, "buses 2\nstop A 560 10 2 3 0.9 0\n") == printed([
+    expect run_command(command, one_held_stop("0.9")) == printed([
       "gain 0.000 radius 1.200000 unstable",
       "gain 0.100 radius 1.000000 undecided",
       "gain 0.200 radius 0.800000 stable",
@@ -143,7 +53,7 @@ test "sweep: the given example" with scenarios {
 test "sweep: the best gain needn't be stable, and a tie goes to the smaller" with scenarios {
   with_tool(() => {
     command = "sweep - --tol 0.5 --step 0.5 --to 0.75 --from 0.25 --gain backward"
-    expect run_command(command, "buses 2\nstop A 560 10 2 3 0.1 0\n") == printed([
+    expect run_command(command, one_held_stop("0.1")) == printed([
       "gain 0.250 radius 0.500000 undecided",
       "gain 0.750 radius 0.500000 undecided",
       "first-stable none",
@@ -155,7 +65,7 @@ test "sweep: the best gain needn't be stable, and a tie goes to the smaller" wit
 test "sweep: a range may hold just one gain" with scenarios {
   range = each("--from 0.2 --to 0.2 --step 0.001", "--from 0.2 --to 1 --step 1")
   with_tool(() => {
-    expect run_command("sweep - --gain forward {range}", "buses 2\nstop A 560 10 2 3 0.9 0\n")
+    expect run_command("sweep - --gain forward {range}", one_held_stop("0.9"))
       == printed(["gain 0.200 radius 0.800000 stable", "first-stable 0.200", "best 0.200"])
   })
 }
@@ -171,6 +81,21 @@ test "sweep: the given example of --at, whose order doesn't matter" with scenari
       "gain 0.600 radius 0.805907 stable",
       "first-stable 0.200",
       "best 0.600",
+    ])
+  })
+}
+
+test "sweep: a line whose holding all but removes many modes" with scenarios {
+  with_tool(() => {
+    command = "sweep - --gain forward --from 0 --to 1 --step 0.25 --at S499 --tol 0.15"
+    expect run_command(command, unevenly_held_line()) == printed([
+      "gain 0.000 radius 0.882649 undecided",
+      "gain 0.250 radius 0.882565 undecided",
+      "gain 0.500 radius 0.882536 undecided",
+      "gain 0.750 radius 0.882561 undecided",
+      "gain 1.000 radius 0.882641 undecided",
+      "first-stable none",
+      "best 0.500",
     ])
   })
 }
@@ -196,14 +121,13 @@ test "sweep: bad options" with scenarios {
 
 test "trace: the given examples" with scenarios {
   with_tool(() => {
-    expect run_command("trace - --delay 100 --laps 10", "buses 2\nstop A 500 40 2 6 0 0\n")
-      == printed([
-        "lap 0 400.000 200.000",
-        "lap 1 440.000 160.000",
-        "lap 2 496.000 104.000",
-        "lap 3 574.400 25.600",
-        "bunched lap 4 stop A bus 2",
-      ])
+    expect run_command("trace - --delay 100 --laps 10", unstable_line) == printed([
+      "lap 0 400.000 200.000",
+      "lap 1 440.000 160.000",
+      "lap 2 496.000 104.000",
+      "lap 3 574.400 25.600",
+      "bunched lap 4 stop A bus 2",
+    ])
     expect run_command("trace - --delay 20 --laps 2", "buses 3\nstop A 280 10 2 3 0.1 0.5\n")
       == printed([
         "lap 0 120.000 80.000 100.000",
@@ -340,10 +264,9 @@ test "place: the given examples" with scenarios {
       "ended stalled",
     ])
 
-    stable = "buses 4\nstop A 1100 70 2 3 0.6 0\n"
-    expect run_command("place - --gain backward --value 0.3 --max 1", stable)
+    expect run_command("place - --gain backward --value 0.3 --max 1", stable_line)
       == printed(["start radius 0.707107 stable", "stops 0", "ended stable"])
-    expect run_command("place - --gain backward --value 0.3 --max 1 --at B", stable)
+    expect run_command("place - --gain backward --value 0.3 --max 1 --at B", stable_line)
       == refused(5, "unknown stop: B")
   })
 }
@@ -385,7 +308,7 @@ test "place: bad options" with scenarios {
 
 test "demand: the given examples of check" with scenarios {
   with_tool(() => {
-    expect run_command("check - --demand 150", "buses 2\nstop A 500 40 2 6 0 0\n") == printed([
+    expect run_command("check - --demand 150", unstable_line) == printed([
       "headway 317.647",
       "mode 1 re 1.600000 im 0.000000 modulus 1.600000",
       "radius 1.600000",
@@ -436,17 +359,16 @@ test "demand: the given examples of sweep and place" with scenarios {
 }
 
 test "demand: a trace starts from the headway at that demand, and D must be less" with scenarios {
-  file = "buses 2\nstop A 500 40 2 6 0 0\n"  // H is 300 as it stands.
   with_tool(() => {
     busier = "trace - --laps 2 --gain forward --value 0.5 --demand 200"
-    expect run_command("{busier} --delay 320", file) == printed([
+    expect run_command("{busier} --delay 320", unstable_line) == printed([
       "lap 0 657.500 17.500",
       "lap 1 593.500 81.500",
       "lap 2 542.300 132.700",
       "spaced laps 2",
     ])
-    expect run_command("{busier} --delay 337.5", file) == refused(5, "delay too large")
-    expect run_command("trace - --delay 270 --laps 2 --demand 0", file)
+    expect run_command("{busier} --delay 337.5", unstable_line) == refused(5, "delay too large")
+    expect run_command("trace - --delay 270 --laps 2 --demand 0", unstable_line)
       == refused(5, "delay too large")
   })
 }
@@ -464,13 +386,6 @@ test "README.md's plan holds in the peak, and its first guess doesn't" with scen
       .ends_with("radius 1.014160\nverdict unstable\n")
   })
 }
-
-const each_command: List<Text> = [
-  "check - --top 100",
-  "sweep - --gain backward --from 0 --to 1 --step 0.5",
-  "trace - --delay 1 --laps 3",
-  "place - --gain forward --value 0.3 --max 2",
-]
 
 test "demand: the scaled rates decide whether there's a steady state" with scenarios {
   saturated = "buses 3\nstop A 100 10 10 3 0 0\nstop B 100 10 20 3 0 0\n"
@@ -556,12 +471,6 @@ test "a bad command line is reported before the file is read" with scenarios {
       expect_usage_failure(words)
     }
   })
-}
-
-fn expect_usage_failure(words: Str) {
-  result = run_command(words)
-  expect result.exit_code == 2 and result.stdout == ""
-  expect result.stderr.starts_with("usage: ") and result.stderr.count("\n") == 1
 }
 
 test "each fault of a file has its message and exit code" with scenarios {

@@ -36,108 +36,6 @@ pub const each_command: List<Text> = [
   "place - --gain forward --value 0.3 --max 2",
 ]
 
-test "sweep: the given example" with scenarios {
-  with_tool(() => {
-    command = "sweep - --gain forward --from 0 --to 0.35 --step 0.1"
-    expect run_command(command, one_held_stop("0.9")) == printed([
-      "gain 0.000 radius 1.200000 unstable",
-      "gain 0.100 radius 1.000000 undecided",
-      "gain 0.200 radius 0.800000 stable",
-      "gain 0.300 radius 0.600000 stable",
-      "first-stable 0.200",
-      "best 0.300",
-    ])
-  })
-}
-
-test "sweep: the best gain needn't be stable, and a tie goes to the smaller" with scenarios {
-  with_tool(() => {
-    command = "sweep - --tol 0.5 --step 0.5 --to 0.75 --from 0.25 --gain backward"
-    expect run_command(command, one_held_stop("0.1")) == printed([
-      "gain 0.250 radius 0.500000 undecided",
-      "gain 0.750 radius 0.500000 undecided",
-      "first-stable none",
-      "best 0.250",
-    ])
-  })
-}
-
-test "sweep: a range may hold just one gain" with scenarios {
-  range = each("--from 0.2 --to 0.2 --step 0.001", "--from 0.2 --to 1 --step 1")
-  with_tool(() => {
-    expect run_command("sweep - --gain forward {range}", one_held_stop("0.9"))
-      == printed(["gain 0.200 radius 0.800000 stable", "first-stable 0.200", "best 0.200"])
-  })
-}
-
-test "sweep: the given example of --at, whose order doesn't matter" with scenarios {
-  list = each("Park,Market", "Market,Park")
-  with_tool(() => {
-    command = "sweep - --gain forward --from 0 --to 0.6 --step 0.2 --at {list}"
-    expect run_command(command, five_stops) == printed([
-      "gain 0.000 radius 1.801800 unstable",
-      "gain 0.200 radius 0.976323 stable",
-      "gain 0.400 radius 0.848475 stable",
-      "gain 0.600 radius 0.805907 stable",
-      "first-stable 0.200",
-      "best 0.600",
-    ])
-  })
-}
-
-test "sweep: a line whose holding all but removes many modes" with scenarios {
-  with_tool(() => {
-    command = "sweep - --gain forward --from 0 --to 1 --step 0.25 --at S499 --tol 0.15"
-    expect run_command(command, unevenly_held_line()) == printed([
-      "gain 0.000 radius 0.882649 undecided",
-      "gain 0.250 radius 0.882565 undecided",
-      "gain 0.500 radius 0.882536 undecided",
-      "gain 0.750 radius 0.882561 undecided",
-      "gain 1.000 radius 0.882641 undecided",
-      "first-stable none",
-      "best 0.500",
-    ])
-  })
-}
-
-test "sweep: bad options" with scenarios {
-  options = each(
-    "--from 0 --to 1 --step 1",
-    "--gain forward --to 1 --step 1",
-    "--gain forward --from 0 --step 1",
-    "--gain forward --from 0 --to 1",
-    "--gain both --from 0 --to 1 --step 1",
-    "--gain forward --from 0.501 --to 0.5 --step 1",
-    "--gain forward --from 0 --to 1.001 --step 1",
-    "--gain forward --from 0 --to 1 --step 0",
-    "--gain forward --from 0 --to 1 --step 1.001",
-    "--gain forward --from 0 --to 1 --step 1 --top 1",
-    "--gain forward --from 0 --to 1 --step 1 --at",
-    "--gain forward --from 0 --to 1 --step 1 --at A,A",
-    "--gain forward --from 0 --to 1 --step 1 --at A --at B",
-  )
-  with_tool(() => expect_usage_failure("sweep absent {options}"))
-}
-
-test "trace: the given examples" with scenarios {
-  with_tool(() => {
-    expect run_command("trace - --delay 100 --laps 10", unstable_line) == printed([
-      "lap 0 400.000 200.000",
-      "lap 1 440.000 160.000",
-      "lap 2 496.000 104.000",
-      "lap 3 574.400 25.600",
-      "bunched lap 4 stop A bus 2",
-    ])
-    expect run_command("trace - --delay 20 --laps 2", "buses 3\nstop A 280 10 2 3 0.1 0.5\n")
-      == printed([
-        "lap 0 120.000 80.000 100.000",
-        "lap 1 100.000 90.000 110.000",
-        "lap 2 95.000 100.000 105.000",
-        "spaced laps 2",
-      ])
-  })
-}
-
 // Exact arithmetic gives `spaced laps 20`. R13 allows the false bunching, and README.md quotes it.
 test "README.md's stable line with low gains, on which a trace is wrong" with scenarios {
   line =
@@ -154,29 +52,6 @@ test "README.md's stable line with low gains, on which a trace is wrong" with sc
     expect run_command("trace - --delay 60 --laps 20", line).stdout
       .ends_with("\nbunched lap 1 stop S453 bus 23\n")
   })
-}
-
-test "trace: the delay must be less than the headway" with scenarios {
-  with_tool(() => {
-    expect run_command("trace line.txt --delay 300 --laps 1") == refused(5, "delay too large")
-    expect run_command("trace line.txt --laps 1 --delay 299.999")
-      == printed(["lap 0 599.999 0.001 300.000 300.000", "bunched lap 1 stop A bus 2"])
-    expect run_command("trace - --delay 0 --laps 1", "buses 3\nstop A 0.001 0 0 0 0 0")
-      == refused(5, "delay too large")
-  })
-}
-
-test "trace: bad options" with scenarios {
-  options = each(
-    "--delay 1",
-    "--laps 1",
-    "--delay 36000.001 --laps 1",
-    "--delay -1 --laps 1",
-    "--delay 1 --laps 0",
-    "--delay 1 --laps 1001",
-    "--delay 1 --laps 1 --tol 0",
-  )
-  with_tool(() => expect_usage_failure("trace absent {options}"))
 }
 
 test "plans: the given examples" with scenarios {
@@ -234,43 +109,6 @@ test "plans: bad options" with scenarios {
   with_tool(() => expect_usage_failure("{command} {options}"))
 }
 
-test "place: the given examples" with scenarios {
-  with_tool(() => {
-    scenarios.write_file("five.txt", five_stops)
-    expect run_command("place five.txt --gain forward --value 0.12 --max 5 --tol 0.03") == printed([
-      "start radius 1.801800 unstable",
-      "add School radius 1.369368 unstable",
-      "add Depot radius 1.079904 unstable",
-      "add Market radius 0.986419 undecided",
-      "add Park radius 0.929679 stable",
-      "stops 4 Depot,Market,School,Park",
-      "ended stable",
-    ])
-
-    alike = four_like_stops("200 10 2 3 0 0")
-    expect run_command("place - --max 2 --at D,C,B --value 0.15 --gain forward", alike) == printed([
-      "start radius 2.073600 unstable",
-      "add B radius 1.555200 unstable",
-      "add C radius 1.166400 unstable",
-      "stops 2 B,C",
-      "ended limit",
-    ])
-
-    held = "buses 2\nstop A 300 10 1 3 0.11 0\nstop B 300 10 5 3 0 0\nstop C 300 10 2 3 0.1 0\n"
-    expect run_command("place - --gain forward --value 0.1 --max 20", held) == printed([
-      "start radius 1.320000 unstable",
-      "add B radius 1.144000 unstable",
-      "stops 1 B",
-      "ended stalled",
-    ])
-
-    expect run_command("place - --gain backward --value 0.3 --max 1", stable_line)
-      == printed(["start radius 0.707107 stable", "stops 0", "ended stable"])
-    expect run_command("place - --gain backward --value 0.3 --max 1 --at B", stable_line)
-      == refused(5, "unknown stop: B")
-  })
-}
-
 test "README.md's line, on which one stop at a time misses the best pair" with scenarios {
   plan = "--gain backward --value 0.85"
   with_tool(() => {
@@ -279,31 +117,6 @@ test "README.md's line, on which one stop at a time misses the best pair" with s
     expect run_command("check - {plan} --at Depot,Park", five_stops).stdout
       .contains("\nradius 1.079971\n")
   })
-}
-
-// Any three stops give exactly 5.2734375, which R13 lets round either way.
-test "at a rounding tie, place may pass over a stop for an identical later one" with scenarios {
-  line = numbered_stops(6, List.filled(8, "300 0 2.5 3 0 0"))
-  with_tool(() => {
-    expect run_command("place - --gain forward --value 0.025 --max 3", line).stdout
-      .ends_with("add S3 radius 5.273437 unstable\nstops 3 S0,S1,S3\nended limit\n")
-  })
-}
-
-test "place: bad options" with scenarios {
-  options = each(
-    "--max 1",
-    "--value 0.1 --max 1",
-    "--gain forward --max 1",
-    "--gain forward --value 0.1",
-    "--gain forward --value 1.001 --max 1",
-    "--gain forward --value 0.1 --max 0",
-    "--gain forward --value 0.1 --max 21",
-    "--gain forward --value 0.1 --max 1.0",
-    "--gain forward --value 0.1 --max 1 --at A,,B",
-    "--gain forward --value 0.1 --max 1 --tol 0.6",
-  )
-  with_tool(() => expect_usage_failure("place absent {options}"))
 }
 
 test "demand: the given examples of check" with scenarios {

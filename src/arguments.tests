@@ -125,3 +125,44 @@ test "a command that has all of its options accepts no other" (request: Request)
     expect parsed("{name} f {options.join(" ")} --{option}") fails Usage { .. }
   }
 }
+
+fn expect_reason(command_line: Str, expected: Str) {
+  expect requested(command_line) fails Usage { reason } and reason == expected
+}
+
+test "a fault in the form of the command line is named before any bad value" {
+  expect_reason("", "expected a command: check, sweep, trace or place")
+  expect_reason("verify", "unknown command verify: expected check, sweep, trace or place")
+  expect_reason("trace", "expected FILE after the command")
+  expect_reason("check f --top x y", "extra argument y")
+  expect_reason("check f --top x --laps", "check has no option --laps")
+  expect_reason("check f --top x --top", "--top is given twice")
+  expect_reason("check f --top x --demand", "--demand needs a value")
+}
+
+test "a missing or bad value is named, with what's expected of it" {
+  expect_reason("check f --at A", "--gain is required")
+  expect_reason("check f --top 0", "--top must be an integer from 1 to 100")
+  expect_reason("trace f --delay x", "--delay must be from 0 to 36000, with at most three decimals")
+  expect_reason("sweep f --gain forward --from 1 --to 0 --step x", "--from must be at most --to")
+}
+
+test "bad values are reported in a fixed order, whatever order they're written in" {
+  (name, in_order) = each(
+    ("check", "--tol 0 --top 1 --gain forward --value 0 --at A --demand 0"),
+    ("sweep", "--gain forward --from 0 --to 0 --step 1 --at A --tol 0 --demand 0"),
+    ("trace", "--delay 0 --laps 1 --gain forward --value 0 --at A --demand 0"),
+    ("place", "--gain forward --value 0 --at A --max 1 --tol 0 --demand 0"),
+  )
+  words = in_order.words().list()
+  for first_bad in 0..words.size by 2 {
+    var command_line = "{name} f"
+    for at, option in reverse words {
+      if at % 2 == 1 { continue }
+      command_line.add(" {option} {if at < first_bad { words[at + 1] } else { "?" }}")
+    }
+
+    expect requested(command_line) fails Usage { reason }
+      and reason.starts_with("{words[first_bad]} must be ")
+  }
+}

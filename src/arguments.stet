@@ -72,13 +72,13 @@ fn parse_trace(words: [Text]) -> Request {
 
 fn parse_place(words: [Text]) -> Request {
   options = Options(words, ["--gain", "--value", "--max", "--at", "--tol", "--demand"])
-  Plan { direction, gain, at } = options.plan()
+  plan = options.plan()
   limit = options.required(
     "--max",
     "an integer from 1 to 20",
     text => StopLimit.of(try parse_integer(text)),
   )
-  place = Place { direction, gain, limit, at, tolerance: options.tolerance() }
+  place = Place { plan, limit, tolerance: options.tolerance() }
   Request { command: :place(place), demand: options.demand() }
 }
 

@@ -35,8 +35,9 @@ test "trace accepts both ends of each option's range" {
 
 test "place accepts both ends of --max's range, and T has its usual default" {
   limit = each(1, 20)
+  plan = Plan { direction: :forward, gain: 1000, at: none }
   expect parsed("place f --gain forward --value 1 --max {limit}")
-    == :place(Place { direction: :forward, gain: 1000, limit, at: none, tolerance: 1000 })
+    == :place(Place { plan, limit, tolerance: 1000 })
 }
 
 test "a plan accepts both ends of --value's range" {
@@ -100,7 +101,7 @@ fn written_command(command: Command) -> (Text, List<Text>) {
     :place(place) => (
       "place",
       ["--max {place.limit}", "--tol {millionths_text(place.tolerance)}"]
-        + written_plan(Plan { direction: place.direction, gain: place.gain, at: place.at }),
+        + written_plan(place.plan),
     )
   }
 }

@@ -1,19 +1,14 @@
 // The `place` command (R16). A stop is known here by its position in the file, counted from 0.
-import ./bus_line { Gain, Line }
+import ./bus_line { Line }
 import ./figures { Figure }
 import ./modes
-import ./plans { Direction, StopList, with_gain }
+import ./plans { Plan, with_gain }
 import ./verdicts { Tolerance }
 
 pub type StopLimit = Int where 1 <= it <= 20
 
-pub data Place {
-  direction: Direction,
-  gain: Gain,
-  limit: StopLimit,
-  at: StopList?,
-  tolerance: Tolerance,
-}
+// The plan's stops are the candidates, and only those that are chosen get its gain.
+pub data Place { plan: Plan, limit: StopLimit, tolerance: Tolerance }
 
 type Ending = stable | limit | stalled
 
@@ -23,14 +18,14 @@ data Placement { chosen: List<Size>, radii: List<Figure>, ending: Ending }
 data Trial { position: Size, radius: Figure }
 
 pub fn Place.report(self, line: Line) -> Text {
-  claim succeeds == plans.has_listed_stops(line, @at)
+  claim succeeds == plans.has_listed_stops(line, @plan.at)
 
   // What's described is the search over just the selected stops.
-  claim if plans.select(line, @at) returns selected and @search(line, selected) returns found {
+  claim if plans.select(line, @plan.at) returns selected and @search(line, selected) returns found {
     succeeds and result == @describe(line, found)
   }
 
-  @describe(line, @search(line, plans.select(line, @at)))
+  @describe(line, @search(line, plans.select(line, @plan.at)))
 }
 
 spec fn is_preferred(stop: Int, radius: Figure, other: Int, other_radius: Figure) -> Bool {
@@ -45,7 +40,8 @@ fn Place.search(self, line: Line, candidates: [Size]) -> Placement {
   // P8: each radius is that of the line with the stops so far written in.
   claim result.radii.size == result.chosen.size + 1 and result.radii[0] == modes.radius(line)
   claim every n in 1..=result.chosen.size {
-    result.radii[n] == modes.radius(with_gain(line, @direction, @gain, result.chosen[..n]))
+    result.radii[n]
+      == modes.radius(with_gain(line, @plan.direction, @plan.gain, result.chosen[..n]))
   }
 
   // P9: each stop lowers the radius. No other would have lowered it more, and no earlier one as
@@ -120,9 +116,9 @@ fn Place.best_trial(self, line: Line, candidates: [Size], chosen: [Size]) -> Tri
 // would round differently from `check`, and can't undo a factor of zero.
 fn Place.radius_with(self, line: Line, chosen: [Size], added: Size) -> Figure {
   // The search's claims rely on this function, so it's pinned down here.
-  claim result == modes.radius(with_gain(line, @direction, @gain, chosen + [added]))
+  claim result == modes.radius(with_gain(line, @plan.direction, @plan.gain, chosen + [added]))
 
-  modes.radius(with_gain(line, @direction, @gain, chosen + [added]))
+  modes.radius(with_gain(line, @plan.direction, @plan.gain, chosen + [added]))
 }
 
 fn Place.describe(self, line: Line, placement: Placement) -> Text {

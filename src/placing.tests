@@ -1,5 +1,6 @@
-import ./bus_line { BusCount, Stop, StopName }
+import ./bus_line { BusCount, Gain, Stop, StopName }
 import ./checking { Check }
+import ./plans { StopList }
 import ./samples {
   BusyStop, UnsaturatedRate, barely_used_stop, busy_line, edited_line, idle_stop, picked_stops,
 }
@@ -18,6 +19,7 @@ fn checked(line: Line, tolerance: Tolerance) -> (Text, F64) {
 
 // R16 as a planner would follow it by hand, editing the file and running `check` each time.
 fn placed_by_hand(place: Place, buses: BusCount, stops: List<BusyStop>) -> Text {
+  Plan { direction, gain, at: candidates } = place.plan
   names = List.filled_by(stops.size, index => "S{index}")
   var chosen = List<Text>(), present = checked(busy_line(buses, stops), place.tolerance)
   var report = "start {present.0}\n", ending = "stable"
@@ -29,9 +31,9 @@ fn placed_by_hand(place: Place, buses: BusCount, stops: List<BusyStop>) -> Text 
 
     var best: Text? = none
     for name in names {
-      if chosen.has(name) or (place.at is some(listed) and not listed.has(name)) { continue }
+      if chosen.has(name) or (candidates is some(listed) and not listed.has(name)) { continue }
       at = StopList.of((chosen + [name]).filter_map(text => StopName.of(text)))
-      tried = checked(edited_line(buses, stops, place.direction, place.gain, at), place.tolerance)
+      tried = checked(edited_line(buses, stops, direction, gain, at), place.tolerance)
       if tried.1 < present.1 {
         present = tried
         best = name
@@ -63,13 +65,16 @@ test "place chooses as a planner would by hand" (
     backward: stop.backward * 50,
   })
 
-  place = Place { ..drawn, at: each(none, picked_stops(stops, picks)) }
+  plan = Plan { ..drawn.plan, at: each(none, picked_stops(stops, picks)) }
+  place = Place { ..drawn, plan }
   expect place.report(busy_line(buses, stops)) == placed_by_hand(place, buses, stops)
 }
 
+fn forward_anywhere(gain: Gain) -> Plan { Plan { direction: :forward, gain, at: none } }
+
 // With two buses, a stop's factor is 1 + 2(rate / 20,000 − forward / 1000).
 fn placed(gain: Gain, limit: StopLimit, stops: List<BusyStop>) -> Text {
-  Place { direction: :forward, gain, limit, at: none, tolerance: 1000 }.report(busy_line(2, stops))
+  Place { plan: forward_anywhere(gain), limit, tolerance: 1000 }.report(busy_line(2, stops))
 }
 
 fn stop_with(rate: UnsaturatedRate, forward: Gain = 0) -> BusyStop {
@@ -104,13 +109,13 @@ test "a stop may be given a factor of zero, and a radius may be in exponent form
 test "of two stops whose radii differ only past the sixth decimal, the earlier is chosen" {
   earlier = Stop { ..barely_used_stop(), name: "Earlier" }
   line = Line { buses: 2, stops: [earlier, Stop { ..idle_stop(), name: "Later" }] }
-  place = Place { direction: :forward, gain: 100, limit: 20, at: none, tolerance: 1000 }
+  place = Place { plan: forward_anywhere(100), limit: 20, tolerance: 1000 }
   expect place.report(line).contains("add Earlier radius 0.800000 stable\n")
 }
 
 // The factor would go from 1.000000033 to −0.999999967.
 test "a radius that's lower only past the sixth decimal isn't lower" {
   line = Line { buses: 2, stops: [barely_used_stop()] }
-  expect Place { direction: :forward, gain: 1000, limit: 20, at: none, tolerance: 0 }.report(line)
+  expect Place { plan: forward_anywhere(1000), limit: 20, tolerance: 0 }.report(line)
     == "start radius 1.000000 undecided\nstops 0\nended stalled\n"
 }

@@ -1,8 +1,11 @@
 import random
+import system { FakeEnv }
 import ./numbers { millionths_text, thousandths_text }
 import ./samples { written_list, written_plan }
 
-fn requested(command_line: Str) -> Request { parse(command_line.words().map(word => "{word}")) }
+fn requested(command_line: Str) -> Request {
+  with Env = FakeEnv { arguments: command_line.words().map(word => "{word}") } { parse(Env.args()) }
+}
 
 fn parsed(command_line: Str) -> Command { requested(command_line).command }
 
@@ -54,7 +57,8 @@ test "every command accepts both ends of --demand's range, and P defaults to 100
     "place f --gain forward --value 1 --max 1",
   )
   (option, percent) = each(("--demand 0", 0), ("--demand 01000", 1000), ("", 100))
-  expect requested("{command} {option}") == Request { command: parsed(command), demand: percent }
+  expect requested("{command} {option}")
+    == Request { command: parsed(command), file: "f", demand: percent }
 }
 
 test "a list keeps its order, and may hold any name that a file can" {
@@ -72,9 +76,9 @@ test "a list may not have an empty, ill-formed or repeated name" {
 }
 
 // Returns the command's name and all of its options.
-fn written(request: Request) -> (Text, List<Text>) {
-  (name, options) = written_command(request.command)
-  (name, options + ["--demand {request.demand}"])
+fn written(command: Command, percent: Demand) -> (Text, List<Text>) {
+  (name, options) = written_command(command)
+  (name, options + ["--demand {percent}"])
 }
 
 fn written_command(command: Command) -> (Text, List<Text>) {
@@ -107,18 +111,20 @@ fn written_command(command: Command) -> (Text, List<Text>) {
 }
 
 test "a command that's written reads back, with its options in any order" (
-  request: Request,
+  command: Command,
+  percent: Demand,
   seed: u64,
 ) {
-  (name, in_order) = written(request)
+  (name, in_order) = written(command, percent)
   var options = copy in_order, rng = random.new(seed)
   rng.shuffle(edit options)
-  expect requested("{name} f {options.join(" ")}") == request
+  expect requested("{name} f {options.join(" ")}")
+    == Request { command, file: "f", demand: percent }
 }
 
 // Each of these is given already, belongs to another command, or is half of a plan.
-test "a command that has all of its options accepts no other" (request: Request) {
-  (name, options) = written(request)
+test "a command that has all of its options accepts no other" (command: Command, percent: Demand) {
+  (name, options) = written(command, percent)
   for option in [
     "tol 0", "top 1", "gain forward", "from 0", "to 1", "step 1", "delay 0", "laps 1", "value 0",
     "max 1", "demand 100",

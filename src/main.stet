@@ -75,9 +75,8 @@ fn answer() -> Text {
     }
   }
 
-  words = Env.args()
-  request = arguments.parse(words.map(word => "{word}"))
-  line = demand.apply(request.demand, read_line_file(words[1]))
+  request = arguments.parse(Env.args())
+  line = demand.apply(request.demand, read_line_file(request.file))
   headway = steady.headway(line)  // No gain affects this, so it holds for any plan too.
   match request.command {
     :check(check, plan) => check.report(plans.apply(plan, line), headway)

@@ -5,11 +5,56 @@ import os
 import random
 import subprocess
 from decimal import ROUND_HALF_UP, Decimal, getcontext
+from typing import NamedTuple
 
 getcontext().prec = 60
 PI = Decimal("3.14159265358979323846264338327950288419716939937510582097494")
 MILLISECOND = Decimal("0.001")
 rng = random.Random(1)
+
+
+class Stop(NamedTuple):
+    """A stop's six numbers, in the order that a file has them."""
+
+    run: Decimal
+    fixed: Decimal
+    rate: Decimal
+    board: Decimal
+    forward: Decimal
+    backward: Decimal
+
+
+class Line(NamedTuple):
+    buses: int
+    stops: list[Stop]
+
+
+# The model
+
+
+def with_demand(line, percent):
+    def scaled(rate):
+        return (rate * percent / 100).quantize(MILLISECOND, ROUND_HALF_UP)
+
+    return Line(line.buses, [stop._replace(rate=scaled(stop.rate)) for stop in line.stops])
+
+
+def with_gain(line, direction, gain, positions):
+    stops = list(line.stops)
+    for position in positions:
+        stops[position] = stops[position]._replace(**{direction: gain})
+    return Line(line.buses, stops)
+
+
+def model_headway(line):
+    time = sum(stop.run + stop.fixed for stop in line.stops)
+    load = sum(stop.rate * stop.board for stop in line.stops)
+    return (60 * time / (60 * line.buses - load)).quantize(MILLISECOND, ROUND_HALF_UP)
+
+
+def model_feedback(line):
+    """Returns R4's a and b for each stop."""
+    return [(stop.rate * stop.board / 60 - stop.forward, stop.backward) for stop in line.stops]
 
 
 @functools.cache
@@ -21,66 +66,112 @@ def cos_sin(angle):
     return parts[0] - parts[2], parts[1] - parts[3]
 
 
-def draw(low, high):
-    """Returns a decimal between two counts of thousandths."""
-    return rng.randint(low, high) * MILLISECOND
-
-
-class Line:
-    def __init__(self, demand=None):
-        percent = 100 if demand is None else demand
-        self.demand_option = [] if demand is None else ["--demand", demand]
-        self.buses = rng.choice([2, 3, 4, 5, 6, 8, 13, 40])
-        self.text = f"buses {self.buses}\n"
-        self.feedback, self.loads = [], []
-        count, top_gain = rng.choice([1, 2, 5, 60]), rng.choice([0, 100, 1000])
-        top_rate = 9999 // count * 100 // max(percent, 1)  # This leaves a steady state.
-        time = load = 0
-        for index in range(count):
-            run, fixed = draw(1, 900_000), draw(0, 60_000)
-            rate, board = draw(0, top_rate), draw(0, 6000)
-            forward, backward = draw(0, top_gain), draw(0, top_gain)
-            self.text += f"stop S{index} {run} {fixed} {rate} {board} {forward} {backward}\n"
-            rate = (rate * percent / 100).quantize(MILLISECOND, ROUND_HALF_UP)
-            self.feedback.append((rate * board / 60 - forward, backward))
-            self.loads.append(rate * board / 60)
-            time += run + fixed
-            load += rate * board
-        self.headway = (60 * time / (60 * self.buses - load)).quantize(MILLISECOND, ROUND_HALF_UP)
-
-    def run(self, command, *options):
-        arguments = [os.environ["PROGRAM"], command, "-", *map(str, [*options, *self.demand_option])]
-        return subprocess.check_output(arguments, input=self.text, text=True).splitlines()
-
-    def feedback_with(self, direction, gain, stops):
-        feedback = list(self.feedback)
-        for stop in stops:
-            a, b = feedback[stop]
-            feedback[stop] = (self.loads[stop] - gain, b) if direction == "forward" else (a, gain)
-        return feedback
-
-    def draw_list(self):
-        """Returns a few stops in file order, and the --at that lists them in any order."""
-        stops = rng.sample(range(len(self.loads)), rng.randint(1, min(6, len(self.loads))))
-        return sorted(stops), ["--at", ",".join(f"S{stop}" for stop in stops)]
-
-    def all_stops(self):
-        return range(len(self.loads)), []
-
-    def mode(self, k, feedback):
-        """Returns X, Y and Z, and R13's bound on their error."""
-        cos, sin = cos_sin(2 * PI * k / self.buses)
+def model_modes(line):
+    """Maps each k to its X, Y and Z, and R13's bound on their error."""
+    feedback, modes = model_feedback(line), {}
+    for k in range(1, line.buses // 2 + 1):
+        cos, sin = cos_sin(2 * PI * k / line.buses)
         x, y, bound = Decimal(1), Decimal(0), Decimal("1e-9")
         for a, b in feedback:
             re, im = 1 + (a - b) * (1 - cos), (a + b) * sin
             x, y = x * re - y * im, x * im + y * re
             bound *= max(1, (re * re + im * im).sqrt())
-        return (x, y, (x * x + y * y).sqrt()), bound
+        modes[k] = (x, y, (x * x + y * y).sqrt()), bound
+    return modes
 
-    def radius(self, feedback):
-        """Returns R, and R13's bound on its error."""
-        modes = [self.mode(k, feedback) for k in range(1, self.buses // 2 + 1)]
-        return max(modulus for (_, _, modulus), _ in modes), max(bound for _, bound in modes)
+
+def model_radius(line):
+    """Returns R, and R13's bound on its error."""
+    modes = model_modes(line).values()
+    return max(modulus for (_, _, modulus), _ in modes), max(bound for _, bound in modes)
+
+
+def model_verdict(radius, tolerance):
+    if abs(radius - 1) <= tolerance:
+        return "undecided"
+    return "stable" if radius < 1 else "unstable"
+
+
+def model_trace(line, delay, laps):
+    """Returns the headways of each lap line, and the closing line."""
+    n, feedback = line.buses, model_feedback(line)
+    headway = model_headway(line)
+    h = [headway + delay, headway - delay] + [headway] * (n - 2)
+    rows = [h]
+    for lap in range(1, laps + 1):
+        for stop, (a, b) in enumerate(feedback):
+            h = [h[i] + a * (h[i] - h[i - 1]) + b * (h[(i + 1) % n] - h[i]) for i in range(n)]
+            for bus in range(n):
+                if h[bus] < MILLISECOND / 2:
+                    return rows, f"bunched lap {lap} stop S{stop} bus {bus + 1}"
+        rows.append(h)
+    return rows, f"spaced laps {laps}"
+
+
+# Drawing inputs
+
+
+def draw(low, high):
+    """Returns a decimal between two counts of thousandths."""
+    return rng.randint(low, high) * MILLISECOND
+
+
+def draw_line(percent):
+    """Returns a line that has a steady state at that demand."""
+    buses = rng.choice([2, 3, 4, 5, 6, 8, 13, 40])
+    count, top_gain = rng.choice([1, 2, 5, 60]), rng.choice([0, 100, 1000])
+    top_rate = 9999 // count * 100 // max(percent, 1)
+    return Line(buses, [draw_stop(top_rate, top_gain) for _ in range(count)])
+
+
+def draw_stop(top_rate, top_gain):
+    return Stop(
+        run=draw(1, 900_000),
+        fixed=draw(0, 60_000),
+        rate=draw(0, top_rate),
+        board=draw(0, 6000),
+        forward=draw(0, top_gain),
+        backward=draw(0, top_gain),
+    )
+
+
+def draw_list(line):
+    """Returns a few stops' positions in file order, and the --at that lists them in any order."""
+    stops = rng.sample(range(len(line.stops)), rng.randint(1, min(6, len(line.stops))))
+    return sorted(stops), ["--at", ",".join(f"S{stop}" for stop in stops)]
+
+
+def all_stops(line):
+    """Returns the same for every stop, which takes no --at."""
+    return range(len(line.stops)), []
+
+
+def draw_tolerance():
+    return Decimal(rng.randint(0, rng.choice([0, 1000, 500_000]))).scaleb(-6)
+
+
+# Running the program
+
+
+def file_text(line):
+    records = (f"stop S{at} {' '.join(map(str, stop))}\n" for at, stop in enumerate(line.stops))
+    return f"buses {line.buses}\n" + "".join(records)
+
+
+def run(command, line, *options):
+    arguments = [os.environ["PROGRAM"], command, "-", *map(str, options)]
+    return subprocess.check_output(arguments, input=file_text(line), text=True).splitlines()
+
+
+# Comparing the two
+
+
+class Case(NamedTuple):
+    """Given the written line and these options, the program should answer for the modeled line."""
+
+    written: Line
+    options: list
+    modeled: Line
 
 
 def half_unit(text):
@@ -91,51 +182,43 @@ def assert_rounds_to(value, error, text):
     assert abs(Decimal(text) - value) <= half_unit(text) + error, (text, value)
 
 
-def draw_tolerance():
-    return Decimal(rng.randint(0, rng.choice([0, 1000, 500_000]))).scaleb(-6)
-
-
-def model_verdict(radius, tolerance):
-    if abs(radius - 1) <= tolerance:
-        return "undecided"
-    return "stable" if radius < 1 else "unstable"
-
-
-def compare_check(line, plan, feedback):
+def compare_check(case):
     tolerance = draw_tolerance()
-    headway, *modes, radius, verdict = line.run("check", "--top", 100, "--tol", tolerance, *plan)
-    assert headway == f"headway {line.headway}"
-    ranks = []
+    options = ["--tol", tolerance, *case.options]
+    headway, *modes, radius, verdict = run("check", case.written, "--top", 100, *options)
+    assert headway == f"headway {model_headway(case.modeled)}"
+    expected_modes, ranks = model_modes(case.modeled), []
     for mode in modes:
         k, *figures = mode.split()[1::2]
-        values, bound = line.mode(int(k), feedback)
+        values, bound = expected_modes[int(k)]
         for value, figure in zip(values, figures):
             assert_rounds_to(value, bound, figure)
         ranks.append((-Decimal(figures[2]), int(k)))
     assert ranks == sorted(ranks)
-    assert sorted(k for _, k in ranks) == list(range(1, line.buses // 2 + 1))
+    assert sorted(k for _, k in ranks) == list(range(1, case.modeled.buses // 2 + 1))
     assert radius == f"radius {modes[0].split()[-1]}"
     assert verdict == f"verdict {model_verdict(-ranks[0][0], tolerance)}"
 
     top = rng.randint(1, 5)
-    shorter = line.run("check", "--top", top, "--tol", tolerance, *plan)
+    shorter = run("check", case.written, "--top", top, *options)
     assert shorter == [headway, *modes[:top], radius, verdict]
 
 
-def compare_sweep(line, stops, at):
+def compare_sweep(case, stops, at):
     direction, tolerance = rng.choice(["forward", "backward"]), draw_tolerance()
     step = draw(1, rng.choice([5, 50, 1000]))
     start = draw(0, rng.choice([0, 100, 1000]))
     end = min(start + rng.randint(0, 30) * step + draw(0, 1), Decimal(1))
     options = ["--gain", direction, "--from", start, "--to", end, "--step", step, *at]
-    *printed, first_stable, best = line.run("sweep", *options, "--tol", tolerance)
+    options += ["--tol", tolerance, *case.options]
+    *printed, first_stable, best = run("sweep", case.written, *options)
 
     gains = [gain for gain in (start + count * step for count in range(1001)) if gain <= end]
     assert len(printed) == len(gains)
     trials = []
     for gain, text in zip(gains, printed):
         figure = text.split()[3]
-        assert_rounds_to(*line.radius(line.feedback_with(direction, gain, stops)), figure)
+        assert_rounds_to(*model_radius(with_gain(case.modeled, direction, gain, stops)), figure)
         verdict = model_verdict(Decimal(figure), tolerance)
         assert text == f"gain {gain} radius {figure} {verdict}"
         trials.append((Decimal(figure), gain, verdict))
@@ -145,14 +228,14 @@ def compare_sweep(line, stops, at):
     assert best == f"best {min(trials)[1]}"
 
 
-def compare_place(line, candidates, at):
+def compare_place(case, candidates, at):
     direction, tolerance = rng.choice(["forward", "backward"]), draw_tolerance()
     gain, limit = draw(0, rng.choice([100, 1000])), rng.choice([1, 2, 3, 20])
     options = ["--gain", direction, "--value", gain, "--max", limit, "--tol", tolerance, *at]
-    start, *additions, stops, ended = line.run("place", *options)
+    start, *additions, stops, ended = run("place", case.written, *options, *case.options)
 
     def radius_with(chosen):
-        return line.radius(line.feedback_with(direction, gain, chosen))
+        return model_radius(with_gain(case.modeled, direction, gain, chosen))
 
     def read_radius(text, label, chosen):
         figure = text.split()[-2]
@@ -186,59 +269,55 @@ def compare_place(line, candidates, at):
         assert_none_beats(present, chosen, earlier_than=0)
 
 
-def model_trace(line, feedback, delay, laps):
-    """Returns the headways of each lap line, and the closing line."""
-    n = line.buses
-    h = [line.headway + delay, line.headway - delay] + [line.headway] * (n - 2)
-    rows = [h]
-    for lap in range(1, laps + 1):
-        for stop, (a, b) in enumerate(feedback):
-            h = [h[i] + a * (h[i] - h[i - 1]) + b * (h[(i + 1) % n] - h[i]) for i in range(n)]
-            for bus in range(n):
-                if h[bus] < MILLISECOND / 2:
-                    return rows, f"bunched lap {lap} stop S{stop} bus {bus + 1}"
-        rows.append(h)
-    return rows, f"spaced laps {laps}"
-
-
-def compare_trace(line, plan, feedback):
-    delay, laps = draw(0, int(line.headway * 1000) - 1), rng.randint(1, 20)
-    *printed, closing = line.run("trace", "--delay", delay, "--laps", laps, *plan)
-    rows, expected_closing = model_trace(line, feedback, delay, laps)
+def compare_trace(case):
+    delay, laps = draw(0, int(model_headway(case.modeled) * 1000) - 1), rng.randint(1, 20)
+    *printed, closing = run("trace", case.written, "--delay", delay, "--laps", laps, *case.options)
+    rows, expected_closing = model_trace(case.modeled, delay, laps)
     assert closing == expected_closing and len(printed) == len(rows)
     for row, text in zip(rows, printed):
         fields = text.split()[2:]
-        assert len(fields) == line.buses
+        assert len(fields) == case.modeled.buses
         for value, field in zip(row, fields):
             assert_rounds_to(value, Decimal("1e-8"), field)
 
 
-def compare_as_written(line):
-    compare_check(line, [], line.feedback)
-    compare_sweep(line, *line.all_stops())
-    compare_trace(line, [], line.feedback)
+def compare_without_plans(case):
+    compare_check(case)
+    compare_sweep(case, *all_stops(case.modeled))
+    compare_trace(case)
 
 
-def compare_with_plans(line):
-    stops, at = rng.choice([line.all_stops(), line.draw_list()])
+def compare_with_plans(case):
+    line = case.modeled
+    stops, at = rng.choice([all_stops(line), draw_list(line)])
     direction, gain = rng.choice(["forward", "backward"]), draw(0, rng.choice([100, 1000]))
     plan = ["--gain", direction, "--value", gain, *at]
-    compare_check(line, plan, line.feedback_with(direction, gain, stops))
-    compare_trace(line, plan, line.feedback_with(direction, gain, stops))
-    compare_sweep(line, *line.draw_list())
+    planned = Case(case.written, plan + case.options, with_gain(line, direction, gain, stops))
+    compare_check(planned)
+    compare_trace(planned)
+    compare_sweep(case, *draw_list(line))
 
     # The model is too slow to try every stop of a long line.
-    compare_place(line, *((stops, at) if len(stops) <= 6 else line.draw_list()))
+    compare_place(case, *((stops, at) if len(stops) <= 6 else draw_list(line)))
 
 
-comparisons = [compare_as_written, compare_with_plans]
+def draw_case(demand):
+    """Takes None to leave --demand out."""
+    if demand is None:
+        line = draw_line(100)
+        return Case(line, [], line)
+    line = draw_line(demand)
+    return Case(line, ["--demand", demand], with_demand(line, demand))
+
+
+comparisons = [compare_without_plans, compare_with_plans]
 demands = [0, 1, 50, 100, 150, 1000, *range(7, 1000, 15)]
 cases = [(compare, None) for compare in comparisons for _ in range(300)]
 cases += [(compare, demand) for compare in comparisons for demand in demands]
 for compare, demand in cases:
-    line = Line(demand)
+    case = draw_case(demand)
     try:
-        compare(line)
+        compare(case)
     except Exception:
-        print(line.text, *line.demand_option)
+        print(file_text(case.written), *case.options)
         raise

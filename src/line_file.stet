@@ -18,6 +18,9 @@ pub fn Parser.feed(edit self, bytes: [u8]) {
 
 pub fn Parser.finish(take self) -> Line {
   claim if succeeds { result.stops.all_distinct(stop => stop.name) }
+
+  // `demand.apply` requires this, so that a scaled rate fits its type. The bound is RATE's limit,
+  // `max_written_rate`. It's written out so that a slip in that constant can't loosen the claim.
   claim if succeeds { result.stops.all(stop => stop.rate <= 1_000_000) }
 
   if @first_fault is some(fault) { fail fault }
@@ -30,6 +33,7 @@ pub fn Parser.finish(take self) -> Line {
 // What the records have said so far.
 type Draft { buses: BusCount? = none, stops: List<Stop> = [] } where stops.size <= max_stops
   claim @stops.all_distinct(stop => stop.name)
+  // This carries RATE's limit from each record to the claim in `Parser.finish`, which explains it.
   claim @stops.all(stop => stop.rate <= 1_000_000)
 
 fn Draft.add(edit self, record: Record) {

@@ -14,6 +14,7 @@ pub fn barely_used_stop(forward: Gain = 0, backward: Gain = 0) -> Stop {
 }
 
 // A generated line may have rates that only demand can give. This lowers those to fit in a file.
+// The bound is `max_written_rate`, written out so that the tests would catch a slip in it.
 pub fn with_writable_rates(line: Line) -> Line {
   stops = line.stops.map(stop => Stop {
     ..stop,

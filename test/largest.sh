@@ -2,11 +2,16 @@
 # Runs the largest inputs through each command of the built program, $PROGRAM.
 set -eu
 
-# Writes a line of 200 buses and 500 stops. The first stop has the numbers $1, and the others $2.
+# Writes a line of 200 buses and 500 stops that have the numbers $1. Any further arguments give the
+# first stops their own numbers.
 largest_line() {
+  usual=$1
+  shift
   echo 'buses 200'
-  echo "stop S1 $1"
-  for number in $(seq 2 500); do echo "stop S$number $2"; done
+  for number in $(seq 500); do
+    echo "stop S$number ${1:-$usual}"
+    if [ $# -gt 0 ]; then shift; fi
+  done
 }
 
 expect_line() {
@@ -18,7 +23,7 @@ expect_line_count() {
 }
 
 # Every stop multiplies mode 100 by -3.
-largest_line '60 0 0 0 1 1' '60 0 0 0 1 1' > wild
+largest_line '60 0 0 0 1 1' > wild
 "$PROGRAM" check wild --top 100 > out
 expect_line_count 103
 expect_line 'radius 3.636029e+238'
@@ -50,8 +55,8 @@ do
 done
 
 # The highest rate at the highest demand gives the same load as ten times the boarding time.
-largest_line '60 0 1000 0.002 0.3 0.01' '60 0 1000 0.002 0.333 0.001' > average
-largest_line '60 0 1000 0.02 0.3 0.01' '60 0 1000 0.02 0.333 0.001' > peak
+largest_line '60 0 1000 0.002 0.333 0.001' '60 0 1000 0.002 0.3 0.01' > average
+largest_line '60 0 1000 0.02 0.333 0.001' '60 0 1000 0.02 0.3 0.01' > peak
 for options in \
   'check --top 100' \
   'sweep --gain forward --from 0 --to 1 --step 0.001' \
@@ -67,7 +72,7 @@ do
 done
 
 # P6 at its limit, where H is 36000 seconds.
-largest_line '14382 0 0.01 3 0.001 0.001' '14382 0 0.01 3 0.001 0.001' > calm
+largest_line '14382 0 0.01 3 0.001 0.001' > calm
 "$PROGRAM" trace calm --delay 35999.999 --laps 1000 > out
 expect_line_count 1002
 expect_line 'spaced laps 1000'
@@ -77,12 +82,13 @@ awk '$1 == "lap" {
   if (error > 0.2 || error < -0.2) { print "lap " $2 " is off by " error; exit 1 }
 }' out
 
-# One load unit short of overload, which gives the longest headway.
-largest_line '36000 36000 5.001 4.999 0.4 0' '36000 36000 8 3 0.4 0' \
-  | sed 's/^stop S2 .*/stop S2 36000 36000 23 1 0.4 0/' > slow
-"$PROGRAM" check slow > out
+# The longest headway is one load unit short of overload, which 200 buses reach at 12,000,000,000.
+# So 498 stops have 24,000,000 units each, and the first two have 24,999,999 and 23,000,000.
+largest_line '36000 36000 8 3 0.4 0' '36000 36000 5.001 4.999 0.4 0' '36000 36000 23 1 0.4 0' \
+  > longest_headway
+"$PROGRAM" check longest_headway > out
 expect_line 'headway 2160000000000000.000'
-"$PROGRAM" trace slow --delay 36000 --laps 1000 > out
+"$PROGRAM" trace longest_headway --delay 36000 --laps 1000 > out
 expect_line 'spaced laps 1000'
 
 # One line of 150 MB, made of blanks, leading zeros and a comment.

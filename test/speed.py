@@ -56,9 +56,9 @@ def run(command, line):
 def run_at_usual_speed(command, line):
     """Returns the lines of the output. A busy machine can slow any one run, so it gets a few."""
     slowdowns = []
-    for _ in range(ATTEMPTS):
+    for attempt in range(ATTEMPTS):
         output, seconds = run(command, line)
-        slowdowns.append(seconds / usual_seconds(command, len(slowdowns)))
+        slowdowns.append(seconds / usual_seconds(command, attempt))
         if slowdowns[-1] <= MAX_SLOWDOWN:
             return output
     raise AssertionError(f"{line}{command} took {min(slowdowns):.1f} times as long as usual")
@@ -66,6 +66,11 @@ def run_at_usual_speed(command, line):
 
 @functools.cache
 def usual_seconds(command, _attempt):
+    """Returns the command's time on an ordinary line.
+
+    The attempt is only part of the cache's key. It gives each retry a timing of its own, so that
+    one unusually quick timing can't fail them all.
+    """
     return run(command, unevenly_held(100))[1]
 
 

@@ -3,6 +3,48 @@ import server/scenarios { run_command }
 import ../main { printed, with_tool }
 import ../sample_files { five_stops, numbered_stops }
 
+test "README.md's line is unstable as it stands, and bunches in lap 4" with scenarios {
+  with_tool(() => {
+    expect run_command("check -", five_stops) == printed([
+      "headway 276.923",
+      "mode 3 re 1.801800 im 0.000000 modulus 1.801800",
+      "mode 2 re 1.507006 im 0.513367 modulus 1.592047",
+      "mode 1 re 1.116555 im 0.410788 modulus 1.189723",
+      "radius 1.801800",
+      "verdict unstable",
+    ])
+    expect run_command("trace - --delay 60 --laps 10", five_stops).stdout
+      .ends_with("\nbunched lap 4 stop Depot bus 2\n")
+  })
+}
+
+test "README.md's line needs two stops at its first guess of a gain" with scenarios {
+  with_tool(() => {
+    command = "place - --gain forward --value 0.2 --max 3"
+    expect run_command(command, five_stops) == printed([
+      "start radius 1.801800 unstable",
+      "add School radius 1.118742 unstable",
+      "add Market radius 0.965925 stable",
+      "stops 2 Market,School",
+      "ended stable",
+    ])
+  })
+}
+
+test "README.md's sweep finds 0.5 nearly as good as the best gain" with scenarios {
+  with_tool(() => {
+    command = "sweep - --gain forward --from 0.1 --to 0.7 --step 0.2 --at Market,School"
+    expect run_command(command, five_stops) == printed([
+      "gain 0.100 radius 1.219680 unstable",
+      "gain 0.300 radius 0.886958 stable",
+      "gain 0.500 radius 0.794817 stable",
+      "gain 0.700 radius 0.790187 stable",
+      "first-stable 0.300",
+      "best 0.700",
+    ])
+  })
+}
+
 test "README.md's plan keeps the buses spaced after a delay" with scenarios {
   command = "trace - --delay 60 --laps 3 --gain forward --value 0.5 --at Market,School"
   with_tool(() => {

@@ -36,7 +36,9 @@ pub fn parse(words: [Setting]) -> Request {
   first = words.first() else fail Usage { reason: "expected a command: {command_names}" }
   name = CommandName.from_name(first)
     else fail Usage { reason: "unknown command {first}: expected {command_names}" }
-  file = words.get(1) else fail Usage { reason: "expected FILE after the command" }
+
+  // With `get` in place of this pattern, `stet needs` would say that any argument may be opened.
+  [_, file, ..] = words else fail Usage { reason: "expected FILE after the command" }
   options = Options(name, words[2..].map(word => "{word}"))
   command = match name {
     :check => parse_check(options)
